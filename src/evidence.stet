@@ -1,0 +1,69 @@
+// What has been heard about one step of one attempt.
+//
+// Evidence keeps only which things were said, the earliest time and the latest inquiry. None of
+// those depends on the order of the messages or on how often one was repeated.
+import ./messages { Event, Participant, Status }
+
+// What the authorities on a step have established.
+pub type Finding = unknown | succeeded | failed | disputed
+
+// The statuses that one participant has reported, indexed by Status.
+type Statuses = [Bool; 5]
+
+pub type Evidence {
+  reports: [Statuses; 4] = [[false; 5]; 4],  // Indexed by Participant.
+  pub readonly was_requested: Bool = false,
+  pub readonly first_heard: Moment? = none,
+  pub readonly last_inquiry: Moment? = none,
+}
+
+pub fn Evidence.new() -> Evidence { Evidence {} }
+
+pub fn Evidence.has_report(self, from: Participant, status: Status) -> Bool {
+  @reports[Int(from)][Int(status)]
+}
+
+pub fn Evidence.record(edit self, event: Event, at: Moment) {
+  // A message adds its own report and no other, and no report is ever dropped.
+  claim every from: Participant {
+    every status: Status {
+      @has_report(from, status)
+        == ((old self).has_report(from, status) or event == :reported(from, status))
+    }
+  }
+
+  @first_heard = min(@first_heard else at, at)
+  match event {
+    :reported(from, status) => @reports[Int(from)][Int(status)] = true
+    :requested => @was_requested = true
+    :inquired => @last_inquiry = max(@last_inquiry else at, at)
+  }
+}
+
+pub fn Evidence.finding(self, authorities: [Participant]) -> Finding {
+  // Only an authority's definite answer counts, and neither answer outranks the other.
+  claim (result is :succeeded | :disputed)
+    == any from in authorities { @has_report(from, :succeeded) }
+  claim (result is :failed | :disputed) == any from in authorities { @has_report(from, :failed) }
+
+  has_succeeded = authorities.any(from => @has_report(from, :succeeded))
+  has_failed = authorities.any(from => @has_report(from, :failed))
+  match (has_succeeded, has_failed) {
+    (false, false) => :unknown
+    (true, false) => :succeeded
+    (false, true) => :failed
+    (true, true) => :disputed
+  }
+}
+
+// Whether anyone at all, authoritative or not, has given a sign that this step may move money.
+pub fn Evidence.may_have_moved(self) -> Bool {
+  @was_requested or @anyone_said(:succeeded) or @anyone_said(:pending) or @anyone_said(:timeout)
+}
+
+// Whether there's any sign that the step was tried, even without success.
+pub fn Evidence.has_begun(self) -> Bool { @may_have_moved() or @anyone_said(:failed) }
+
+fn Evidence.anyone_said(self, status: Status) -> Bool {
+  Participant.all.any(from => @has_report(from, status))
+}
