@@ -1,0 +1,107 @@
+// Where one attempt stands, given the evidence for its debit, its credit and its reversal.
+import ./evidence { Evidence, Finding }
+import ./messages { Message, Step }
+import ./policy { Policy }
+
+pub data Attempt {
+  debit: Evidence = Evidence.new(),
+  credit: Evidence = Evidence.new(),
+  reversal: Evidence = Evidence.new(),
+}
+
+pub data Findings { debit: Finding, credit: Finding, reversal: Finding }
+
+pub type Standing =
+  | debit_unknown
+  | credit_unknown
+  | reversal_unknown
+  | reversal_due     // The payer was debited, and the payee wasn't credited.
+  | reversal_failed  // The same, and giving the money back failed too.
+  | paid
+  | failed    // The payer wasn't debited.
+  | reversed  // The payee wasn't credited, and the payer has the money back.
+  | conflict
+
+// The ways in which authoritative reports about one attempt can't all be right.
+pub table Contradiction  | explanation: Str {
+  debit_disputed         | "the debit is reported as both succeeded and failed"
+  credit_disputed        | "the credit is reported as both succeeded and failed"
+  reversal_disputed      | "the reversal is reported as both succeeded and failed"
+  credited_without_debit | "the payee was credited, but the debit failed"
+  reversed_without_debit | "the payer was refunded, but the debit failed"
+  credited_and_reversed  | "the payee was credited, and the payer was refunded too"
+}
+
+pub fn Attempt.evidence(self, step: Step) -> read Evidence {
+  match step {
+    :debit => @debit
+    :credit => @credit
+    :reversal => @reversal
+  }
+}
+
+pub fn Attempt.record(edit self, message: Message) {
+  match message.step {
+    :debit => @debit.record(message.event, message.at)
+    :credit => @credit.record(message.event, message.at)
+    :reversal => @reversal.record(message.event, message.at)
+  }
+}
+
+pub fn Attempt.findings(self, policy: Policy) -> Findings {
+  Findings {
+    debit: @debit.finding(policy.debit.authorities),
+    credit: @credit.finding(policy.credit.authorities),
+    reversal: @reversal.finding(policy.reversal.authorities),
+  }
+}
+
+pub fn Findings.shows(self, contradiction: Contradiction) -> Bool {
+  match contradiction {
+    :debit_disputed => @debit == :disputed
+    :credit_disputed => @credit == :disputed
+    :reversal_disputed => @reversal == :disputed
+    :credited_without_debit => @credit == :succeeded and @debit == :failed
+    :reversed_without_debit => @reversal == :succeeded and @debit == :failed
+    :credited_and_reversed => @credit == :succeeded and @reversal == :succeeded
+  }
+}
+
+pub fn Findings.contradictions(self) -> List<Contradiction> {
+  Contradiction.all.filter(contradiction => @shows(contradiction))
+}
+
+pub fn Attempt.standing(self, policy: Policy) -> Standing {
+  findings = @findings(policy)
+  if Contradiction.all.any(contradiction => findings.shows(contradiction)) { return :conflict }
+
+  // Hearsay settles nothing, but a sign that money is moving keeps the attempt open until an
+  // authority answers.
+  consistent_standing(
+    findings.debit,
+    findings.credit,
+    findings.reversal,
+    credit_may_have_moved: @credit.may_have_moved(),
+    reversal_has_begun: @reversal.has_begun(),
+  )
+}
+
+// The standing when nothing is contradicted. The first row that matches wins.
+table consistent_standing(
+  debit: Finding,
+  credit: Finding,
+  reversal: Finding,
+  credit_may_have_moved: Bool,
+  reversal_has_begun: Bool,
+) -> Standing {
+  :failed  | :unknown   | _          | true | _    => :credit_unknown
+  :failed  | _          | _          | _    | _    => :failed
+  _        | :failed    | :succeeded | _    | _    => :reversed
+  _        | _          | :succeeded | _    | _    => :credit_unknown
+  :unknown | _          | _          | _    | _    => :debit_unknown
+  _        | :unknown   | _          | _    | _    => :credit_unknown
+  _        | _          | :unknown   | _    | true => :reversal_unknown
+  _        | :succeeded | _          | _    | _    => :paid
+  _        | _          | :failed    | _    | _    => :reversal_failed
+  _        | _          | _          | _    | _    => :reversal_due
+}

@@ -1,0 +1,55 @@
+// A table, and short ways to write messages, for the tests of several modules.
+import ./messages { AttemptNumber, Event, Message, Participant, Status, Step }
+import ./policy { Policy, StepPolicy }
+
+pub fn sample_policy() -> Policy {
+  Policy {
+    debit: StepPolicy {
+      authorities: [:sending_bank, :settlement],
+      inquire_after: 1m,
+      inquire_every: 5m,
+      escalate_after: 60m,
+    },
+    credit: StepPolicy {
+      authorities: [:receiving_bank, :settlement],
+      inquire_after: 2m,
+      inquire_every: 10m,
+      escalate_after: 120m,
+    },
+    reversal: StepPolicy {
+      authorities: [:sending_bank],
+      inquire_after: 3m,
+      inquire_every: 15m,
+      escalate_after: 180m,
+    },
+  }
+}
+
+pub fn minute(count: Int) -> Moment { Moment.epoch() + count * 1m }
+
+pub fn logged(step: Step, event: Event, at: Int = 0, attempt: AttemptNumber = 1) -> Message {
+  Message { attempt, step, event, at: minute(at) }
+}
+
+pub fn said(
+  from: Participant,
+  step: Step,
+  status: Status,
+  at: Int = 0,
+  attempt: AttemptNumber = 1,
+) -> Message {
+  logged(step, :reported(from, status), at, attempt)
+}
+
+// These three come from an authority on their step.
+pub fn debit(status: Status, at: Int = 0, attempt: AttemptNumber = 1) -> Message {
+  said(:sending_bank, :debit, status, at, attempt)
+}
+
+pub fn credit(status: Status, at: Int = 0, attempt: AttemptNumber = 1) -> Message {
+  said(:receiving_bank, :credit, status, at, attempt)
+}
+
+pub fn reversal(status: Status, at: Int = 0, attempt: AttemptNumber = 1) -> Message {
+  said(:sending_bank, :reversal, status, at, attempt)
+}
