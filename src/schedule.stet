@@ -1,0 +1,55 @@
+// When to ask about a step whose outcome is unknown, and when to hand it to a person.
+import ./attempts { Attempt }
+import ./messages { Step }
+import ./policy { Authorities, Policy }
+
+pub data FollowUp {
+  step: Step,
+  ask: Authorities,
+  inquire_at: Moment?,  // None if the escalation comes first, or is already due.
+  escalate_at: Moment,
+}
+
+pub fn FollowUp.due_at(self) -> Moment { @inquire_at else @escalate_at }
+
+pub fn follow_up(attempt: Attempt, step: Step, policy: Policy, now: Moment) -> FollowUp {
+  claim result.step == step and result.ask == policy.for_step(step).authorities
+
+  // However a message is dated, the escalation is never further off than the table allows.
+  claim result.due_at() <= result.escalate_at <= now + policy.for_step(step).escalate_after
+
+  timing = policy.for_step(step)
+  var inquire_at = now, escalate_at = now + timing.escalate_after
+
+  // With no start, or one in the future, there's nothing to count from, so the inquiry is due at
+  // once. Recording that inquiry starts the clock.
+  if start_of(attempt, step) is some(start) and start <= now {
+    escalate_at = start + timing.escalate_after
+    inquire_at = match attempt.evidence(step).last_inquiry {
+      some(last) => last + timing.inquire_every
+      none => start + timing.inquire_after
+    }
+  }
+
+  is_worth_asking = max(inquire_at, now) < escalate_at
+  FollowUp {
+    step,
+    ask: timing.authorities,
+    inquire_at: if is_worth_asking { inquire_at } else { none },
+    escalate_at,
+  }
+}
+
+// The debit and the credit start with the attempt. A reversal is a later job, with its own clock.
+fn start_of(attempt: Attempt, step: Step) -> Moment? {
+  if step == :reversal { return attempt.reversal.first_heard }
+  earlier(
+    attempt.debit.first_heard,
+    earlier(attempt.credit.first_heard, attempt.reversal.first_heard),
+  )
+}
+
+fn earlier(one: Moment?, other: Moment?) -> Moment? {
+  moment = one else return other
+  min(moment, other else moment)
+}
