@@ -22,7 +22,7 @@ pub type Standing =
   | reversed  // The payee wasn't credited, and the payer has the money back.
   | conflict
 
-// The ways in which authoritative reports about one attempt can't all be right.
+// The ways in which authoritative reports can't all be right.
 pub table Contradiction  | explanation: Str {
   debit_disputed         | "the debit is reported as both succeeded and failed"
   credit_disputed        | "the credit is reported as both succeeded and failed"
@@ -30,6 +30,7 @@ pub table Contradiction  | explanation: Str {
   credited_without_debit | "the payee was credited, but the debit failed"
   reversed_without_debit | "the payer was refunded, but the debit failed"
   credited_and_reversed  | "the payee was credited, and the payer was refunded too"
+  paid_twice             | "the payee was credited by more than one attempt"
 }
 
 pub fn Attempt.evidence(self, step: Step) -> read Evidence {
@@ -64,6 +65,7 @@ pub fn Findings.shows(self, contradiction: Contradiction) -> Bool {
     :credited_without_debit => @credit == :succeeded and @debit == :failed
     :reversed_without_debit => @reversal == :succeeded and @debit == :failed
     :credited_and_reversed => @credit == :succeeded and @reversal == :succeeded
+    :paid_twice => false  // It takes two attempts, so only the whole payment can show it.
   }
 }
 

@@ -1,0 +1,82 @@
+import ./samples { credit, debit, logged, minute, reversal, said, sample_policy }
+
+fn assessed(messages: [Message], now: Int) -> Assessment {
+  var payment = Payment.new()
+  for message in messages { payment.record(message) }
+  payment.assess(sample_policy(), minute(now))
+}
+
+fn verdict(messages: [Message], now: Int = 0) -> (Standing, Action, Int) {
+  assessment = assessed(messages, now)
+  (assessment.standing, assessment.action, assessment.attempt)
+}
+
+test "silence leads to an inquiry and then to a person, but never to a retry" {
+  messages = [logged(:debit, :requested), said(:network, :debit, :timeout)]
+  expect verdict(messages, now: 0) == (:debit_unknown, :wait, 1)
+  expect verdict(messages, now: 1) == (:debit_unknown, :inquire, 1)
+  expect verdict(messages + [logged(:debit, :inquired, at: 1)], now: 1)
+    == (:debit_unknown, :wait, 1)
+  expect verdict(messages, now: each(60, 50_000_000)) == (:debit_unknown, :escalate, 1)
+}
+
+test "a late answer ends an escalation for silence" {
+  expect verdict([debit(:succeeded)], now: 900) == (:credit_unknown, :escalate, 1)
+  expect verdict([debit(:succeeded), credit(:succeeded, at: 900)], now: 900) == (:paid, :done, 1)
+}
+
+test "a payment that nobody has mentioned is unknown" {
+  expect verdict([]) == (:debit_unknown, :inquire, 1)
+}
+
+test "a reversal is advised once, and a retry when it has succeeded" {
+  stuck = [debit(:succeeded), credit(:failed)]
+  expect verdict(stuck) == (:reversal_due, :reverse, 1)
+  expect verdict(stuck + [logged(:reversal, :requested)]) == (:reversal_unknown, :wait, 1)
+  expect verdict(stuck + [reversal(:failed)]) == (:reversal_failed, :escalate, 1)
+  expect verdict(stuck + [reversal(:succeeded)]) == (:reversed, :retry, 2)
+}
+
+test "sending the retry uses it up" {
+  retried = [debit(:failed), logged(:debit, :requested, attempt: 2)]
+  expect verdict([debit(:failed)]) == (:failed, :retry, 2)
+  expect verdict(retried) == (:debit_unknown, :wait, 2)
+  expect verdict(retried + [debit(:failed, attempt: 2)]) == (:failed, :retry, 3)
+  expect verdict(retried + [debit(:succeeded, attempt: 2), credit(:succeeded, attempt: 2)])
+    == (:paid, :done, 2)
+}
+
+test "an attempt that's missing from the numbers blocks a retry" {
+  later = each(2, 3, Int.max_value())
+  expect verdict([debit(:failed, attempt: later)]) == (:debit_unknown, :inquire, 1)
+  expect verdict([debit(:failed), debit(:failed, attempt: 3)]) == (:debit_unknown, :inquire, 2)
+}
+
+test "a late report that a failed attempt was credited goes to a person" {
+  messages = [
+    debit(:failed),
+    debit(:succeeded, attempt: 2),
+    credit(:succeeded, attempt: 2),
+    said(:settlement, :credit, :succeeded, at: 900),
+  ]
+  expect verdict(messages, now: 900) == (:conflict, :escalate, 2)
+  expect assessed(messages, 900).attempts.map(attempt => attempt.contradictions)
+    == [[:credited_without_debit, :paid_twice], [:paid_twice]]
+}
+
+test "two attempts that both paid go to a person" {
+  messages = [credit(:succeeded), debit(:failed, attempt: 2), credit(:succeeded, attempt: 3)]
+  expect verdict(messages) == (:conflict, :escalate, 3)
+  expect assessed(messages, 0).attempts.map(attempt => attempt.contradictions)
+    == [[:paid_twice], [], [:paid_twice]]
+}
+
+test "a later attempt's success doesn't hide money that's stuck" {
+  paid = [debit(:succeeded, attempt: 2), credit(:succeeded, attempt: 2)]
+  expect verdict(paid + [debit(:succeeded), credit(:failed)]) == (:reversal_due, :reverse, 1)
+}
+
+test "of two attempts that are waiting, the one that's due first leads" {
+  expect verdict([debit(:pending), debit(:succeeded, attempt: 2)]) == (:debit_unknown, :wait, 1)
+  expect verdict([debit(:succeeded), debit(:pending, attempt: 2)]) == (:debit_unknown, :wait, 2)
+}
