@@ -1,0 +1,26 @@
+// The evidence for many payments. This is where a user of the library starts.
+import ./messages { Message }
+import ./payments { Assessment, Payment }
+import ./policy { Policy }
+
+pub type PaymentId = Text where not it.is_empty()
+
+pub type Ledger { payments: Map<PaymentId, Payment> = Map() }
+
+pub fn Ledger.new() -> Ledger { Ledger {} }
+
+// Messages may come in any order, and any number of times.
+pub fn Ledger.record(edit self, id: PaymentId, message: Message) {
+  @payments.get_or_insert(id, Payment.new()).record(message)
+}
+
+// Lists the payments that have a message, sorted so that the order of arrival doesn't show.
+pub fn Ledger.ids(self) -> List<PaymentId> { @payments.keys().sorted() }
+
+// A payment with no messages is unknown, as any silent payment is.
+pub fn Ledger.assess(self, id: PaymentId, policy: Policy, now: Moment) -> Assessment {
+  match @payments.get(id) {
+    some(payment) => payment.assess(policy, now)
+    none => Payment.new().assess(policy, now)
+  }
+}
