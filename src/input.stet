@@ -1,0 +1,151 @@
+// Reads the table of authorities and the messages from CSV.
+//
+// One bad row refuses the whole text. Skipping it could hide the one report that money moved.
+import csv
+import time
+import ./ledger { PaymentId }
+import ./messages { AttemptNumber, Event, Message, Participant, Status, Step }
+import ./policy { Authorities, Delay, Policy, StepPolicy }
+
+pub data InvalidInput { line: Int?, reason: Text }
+
+InvalidInput is Shown {
+  fn text(self) -> Text {
+    if @line is some(line) { "line {line}: {@reason}" } else { @reason }
+  }
+}
+
+pub data Entry { payment: PaymentId, message: Message }
+
+const policy_columns: List<Text> = [
+  "step", "authorities", "inquire_after", "inquire_every", "escalate_after",
+]
+
+const message_columns: List<Text> = ["payment", "attempt", "from", "step", "status", "at"]
+
+pub fn read_policy(text: Str) -> Policy {
+  var steps = Map<Step, StepPolicy>()
+  each_row(text, policy_columns, row => {
+    step = row.step()
+    if steps.has(step) { fail row.invalid("step", "a step that has no row yet") }
+    steps[step] = StepPolicy {
+      authorities: row.authorities(),
+      inquire_after: row.delay("inquire_after"),
+      inquire_every: row.delay("inquire_every"),
+      escalate_after: row.delay("escalate_after"),
+    }
+  })
+
+  Policy {
+    debit: required_step(steps, :debit),
+    credit: required_step(steps, :credit),
+    reversal: required_step(steps, :reversal),
+  }
+}
+
+fn required_step(steps: Map<Step, StepPolicy>, step: Step) -> StepPolicy {
+  steps.get(step) else fail InvalidInput { line: none, reason: "there's no row for the {step}" }
+}
+
+pub fn read_messages(text: Str) -> List<Entry> {
+  var entries = List<Entry>()
+  each_row(text, message_columns, row => {
+    payment = row.payment()
+    message = Message {
+      attempt: row.attempt(),
+      step: row.step(),
+      event: row.event(),
+      at: row.time(),
+    }
+
+    entries.push(Entry { payment, message })
+  })
+
+  entries
+}
+
+type Row { reader: read csv.Reader }
+
+fn each_row(text: Str, columns: [Text], handle: fn(Row) fails InvalidInput) {
+  {
+    var reader = csv.named_reader(text, ',')
+    reader.rename_columns(name => name.trim())
+
+    // This comes before the rows, or a lone message with no header would pass for an empty file.
+    if columns.first_where(column => not reader.names.has(column)) is some(column) {
+      fail InvalidInput { line: none, reason: "the header has no column called {column}" }
+    }
+
+    while reader.next() { handle(Row { reader }) }
+  } catch csv.ParseError(e) {
+    fail InvalidInput { line: e.line, reason: "{e.kind.message()}" }
+  }
+}
+
+fn Row.cell(self, column: Str) -> Str {
+  (@reader.get(column) else panic("the header was checked")).trim()
+}
+
+fn Row.invalid(self, column: Str, expected: Str) -> InvalidInput {
+  InvalidInput {
+    line: @reader.line,
+    reason: "{column} is \"{@cell(column)}\", but should be {expected}",
+  }
+}
+
+fn Row.step(self) -> Step {
+  Step.from_name(@cell("step")) else fail @invalid("step", "debit, credit or reversal")
+}
+
+const participant_names = "sending_bank, network, receiving_bank or settlement"
+
+fn Row.authorities(self) -> Authorities {
+  expected = "one or more of {participant_names}, with spaces between"
+  var authorities = List<Participant>()
+  for name in @cell("authorities").words() {
+    authorities.push_unique(Participant.from_name(name) else fail @invalid("authorities", expected))
+  }
+
+  if authorities.is_empty() { fail @invalid("authorities", expected) }
+  authorities
+}
+
+fn Row.delay(self, column: Str) -> Delay {
+  if time.parse_duration(@cell(column)) is some(delay) and delay > 0s { return delay }
+  fail @invalid(column, "a time above zero, such as 90s, 15m or 24h")
+}
+
+// An id with a space or a hidden character in it could look like another payment's, and split that
+// payment's evidence in two.
+fn Row.payment(self) -> PaymentId {
+  id = @cell("payment")
+  if id.is_empty() or id.bytes.any(byte => byte is not '!'..='~') {
+    fail @invalid("payment", "an id made of ASCII letters, digits or punctuation")
+  }
+
+  id
+}
+
+fn Row.attempt(self) -> AttemptNumber {
+  if @cell("attempt").to_int() is some(number) and number >= 1 { return number }
+  fail @invalid("attempt", "a whole number from 1 up")
+}
+
+fn Row.event(self) -> Event {
+  if @cell("from") == "us" {
+    return match @cell("status") {
+      "requested" => :requested
+      "inquired" => :inquired
+      else => fail @invalid("status", "requested or inquired, in a row from us")
+    }
+  }
+
+  from = Participant.from_name(@cell("from")) else fail @invalid("from", "us, {participant_names}")
+  status = Status.from_name(@cell("status"))
+    else fail @invalid("status", "succeeded, failed, pending, timeout or not_found")
+  :reported(from, status)
+}
+
+fn Row.time(self) -> Moment {
+  time.parse(@cell("at")) else fail @invalid("at", "a time such as 2027-01-07T10:00:00+05:30")
+}

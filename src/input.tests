@@ -1,0 +1,83 @@
+import ./samples { logged, said, sample_policy }
+
+const table_text = """
+  step,authorities,inquire_after,inquire_every,escalate_after
+  debit,sending_bank settlement,60s,5m,1h
+  credit, receiving_bank settlement ,2m,10m,2h
+  reversal,sending_bank,3m,15m,3h
+  """
+
+const header = "payment,attempt,from,step,status,at\n"
+
+fn policy_error(text: Str) -> Text {
+  _ = read_policy(text) catch e { return "{e}" }
+  "accepted"
+}
+
+fn messages_error(text: Str) -> Text {
+  _ = read_messages(text) catch e { return "{e}" }
+  "accepted"
+}
+
+test "a table is read" { expect read_policy(table_text) == sample_policy() }
+
+test "a table needs one row for each step" {
+  expect policy_error(table_text.cut_last('\n').0) == "there's no row for the reversal"
+  expect policy_error(table_text.replace("credit,", "debit,"))
+    == `line 3: step is "debit", but should be a step that has no row yet`
+}
+
+test "a table's authorities and times are checked" {
+  expect policy_error(table_text.replace("sending_bank,", each(",", "bank,", "us,")))
+    .starts_with("line 4: authorities is")
+  expect policy_error(table_text.replace("15m", each("", "0s", "-1m", "15", "soon")))
+    .starts_with("line 4: inquire_every is")
+}
+
+test "messages are read, in any time zone" {
+  text = header
+    + "P1,1,us,debit,requested,1970-01-01T05:31:00+05:30\n"
+    + " P1 , 2 , network , credit , timeout , 1970-01-01T00:02:00Z\n"
+  expect read_messages(text) == [
+    Entry { payment: "P1", message: logged(:debit, :requested, at: 1) },
+    Entry { payment: "P1", message: said(:network, :credit, :timeout, at: 2, attempt: 2) },
+  ]
+}
+
+test "a spreadsheet's export is read" {
+  text = "\u{feff}at, status,step,from,attempt,payment,note\r\n"
+    + "1970-01-01T00:00:00Z,inquired,reversal,us,1,P1,\"by phone, twice\"\r\n\r\n"
+  expect read_messages(text) == [Entry { payment: "P1", message: logged(:reversal, :inquired) }]
+}
+
+test "a bad cell refuses the file, and is named" {
+  good = "P1,1,network,debit,failed,2027-01-07T10:00:00Z\n"
+  (column, was, bad) = each(
+    ("payment", "P1", ""),
+    ("payment", "P1", "P1\u{a0}"),
+    ("attempt", ",1,", ",0,"),
+    ("attempt", ",1,", ",99999999999999999999,"),
+    ("from", "network", "npci"),
+    ("step", "debit", "refund"),
+    ("status", "failed", "requested"),
+    ("status", "network", "us"),
+    ("at", "Z", ""),
+  )
+  expect messages_error(header + good + good.replace(was, bad)).starts_with("line 3: {column} is")
+}
+
+test "a file needs its header, and whole rows" {
+  expect read_messages(header).is_empty()
+  expect messages_error(each("", "P1,1,network,debit,failed,2027-01-07T10:00:00Z\n"))
+    == "the header has no column called payment"
+  expect messages_error(header + "P1,1,network").starts_with("line 2: ")
+}
+
+test "damaged text is read or refused, without a panic" (position: u16, byte: u8?) {
+  sample = each(table_text, header + "P1,1,network,debit,failed,2027-01-07T10:00:00+05:30\n")
+  var damaged = copy sample.bytes
+  index = Int(position) % damaged.size
+  if byte is some(new_byte) { damaged[index] = new_byte } else { damaged.truncate(index) }
+  _ = policy_error(damaged.utf8_lossy())
+  _ = messages_error(damaged.utf8_lossy())
+}
