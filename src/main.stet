@@ -13,6 +13,7 @@ data Options {
   authorities: cli.File,   // the CSV table of who is authoritative about each step
   messages: MessageFiles,  // CSV files of messages, in any order
   now: time.Timestamp?,    // the time to decide at, in place of the clock's
+  json: Bool,              // print a line of JSON for each payment, with its evidence
 }
 
 type MessageFiles = List<cli.File> where not it.is_empty()
@@ -50,7 +51,12 @@ fn main() -> u8 {
 
   now = options.now.map(given => given.moment()) else Clock.now()
   io.with_stdout(print => {
-    for id in ledger.ids() { print(output.as_text(id, ledger.assess(id, policy, now))) }
+    for id in ledger.ids() {
+      assessment = ledger.assess(id, policy, now)
+      print(
+        if options.json { output.as_json(id, assessment) } else { output.as_text(id, assessment) }
+      )
+    }
   }) catch e {
     return io.report(3, "payment-status: the output is incomplete: {e}")
   }

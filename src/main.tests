@@ -33,6 +33,39 @@ test "the example, however its files are ordered or repeated" with scenarios {
   })
 }
 
+test "--json gives the follow-up, the contradictions and who said what" with scenarios {
+  with_tool(() => {
+    stdout = run_command("table messages settlement --json --now 2027-01-07T10:10:00Z").stdout
+    lines = stdout.lines()
+    expect lines.size == 7
+
+    follow_up = `"follow_up":{"step":"credit","ask":["receiving_bank","settlement"],`
+      + `"inquire_at":"2027-01-07T10:02:30.000Z","escalate_at":"2027-01-07T12:01:00.000Z"}`
+    debit = `"debit":{"finding":"succeeded","reports":{"sending_bank":["succeeded"]}}`
+    reversal = `"reversal":{"finding":"unknown","reports":{}}`
+    expect lines[1]
+      == [
+        `{"payment":"P2","standing":"credit_unknown","action":"inquire","attempt":1`,
+        follow_up,
+        `"attempts":[{"number":1,"standing":"credit_unknown","contradictions":[]`,
+        follow_up,
+        debit,
+        `"credit":{"finding":"unknown","reports":{"network":["timeout"]}}`,
+        reversal + "}]}",
+      ].join(",")
+    expect lines[3].starts_with(`{"payment":"P4","standing":"failed","action":"retry","attempt":2,`)
+    expect lines[4]
+      == [
+        `{"payment":"P5","standing":"conflict","action":"escalate","attempt":1`,
+        `"attempts":[{"number":1,"standing":"conflict","contradictions":["credit_disputed"]`,
+        debit,
+        `"credit":{"finding":"disputed"`,
+        `"reports":{"receiving_bank":["failed"],"settlement":["succeeded"]}}`,
+        reversal + "}]}",
+      ].join(",")
+  })
+}
+
 test "without --now, the clock decides" with scenarios {
   with_tool(() => {
     write_file("new", "payment,attempt,from,step,status,at\nP,1,us,debit,requested,{Clock.now()}\n")

@@ -1,6 +1,9 @@
-// Writes an assessment for a person to read.
+// Writes an assessment for a person or a program to read.
+import json { Json }
 import time
-import ./payments { Assessment }
+import ./evidence { Evidence, Finding }
+import ./messages { Participant, Status }
+import ./payments { Assessment, AttemptSummary }
 import ./schedule { FollowUp }
 
 // One line for the payment, and one more for each contradiction.
@@ -33,4 +36,76 @@ fn plan(next: FollowUp) -> Text {
   escalation = "escalate at {time.format(next.escalate_at)}"
   inquire_at = next.inquire_at else return escalation
   "ask {next.ask.map(from => from.name).join(" and ")} at {time.format(inquire_at)}, {escalation}"
+}
+
+// These types fix the JSON's shape, so that it doesn't follow changes to the library's own.
+data PaymentJson {
+  payment: Text,
+  standing: Text,
+  action: Text,
+  attempt: Int,
+  follow_up: FollowUpJson?,
+  attempts: List<AttemptJson>,
+}
+
+data FollowUpJson { step: Text, ask: List<Text>, inquire_at: Moment?, escalate_at: Moment }
+
+data AttemptJson {
+  number: Int,
+  standing: Text,
+  contradictions: List<Text>,
+  follow_up: FollowUpJson?,
+  debit: StepJson,
+  credit: StepJson,
+  reversal: StepJson,
+}
+
+data StepJson { finding: Text, reports: Map<Text, List<Text>> }
+
+PaymentJson is Json
+
+// One line, which also has all that each participant said, authoritative or not.
+pub fn as_json(id: Str, assessment: Assessment) -> Text {
+  json.encode(PaymentJson {
+    payment: id,
+    standing: assessment.standing.name,
+    action: assessment.action.name,
+    attempt: assessment.attempt,
+    follow_up: assessment.follow_up.map(next => follow_up_json(next)),
+    attempts: assessment.attempts.map(attempt => attempt_json(attempt)),
+  }) + "\n"
+}
+
+fn follow_up_json(next: FollowUp) -> FollowUpJson {
+  FollowUpJson {
+    step: next.step.name,
+    ask: next.ask.map(from => "{from}"),
+    inquire_at: next.inquire_at,
+    escalate_at: next.escalate_at,
+  }
+}
+
+fn attempt_json(attempt: AttemptSummary) -> AttemptJson {
+  AttemptJson {
+    number: attempt.number,
+    standing: attempt.standing.name,
+    contradictions: attempt.contradictions.map(contradiction => "{contradiction}"),
+    follow_up: attempt.follow_up.map(next => follow_up_json(next)),
+    debit: step_json(attempt.findings.debit, attempt.evidence.debit),
+    credit: step_json(attempt.findings.credit, attempt.evidence.credit),
+    reversal: step_json(attempt.findings.reversal, attempt.evidence.reversal),
+  }
+}
+
+fn step_json(finding: Finding, evidence: Evidence) -> StepJson {
+  var reports = Map<Text, List<Text>>()
+  for from in Participant.all {
+    for status in Status.all {
+      if evidence.has_report(from, status) {
+        reports.get_or_insert(from.name, []).push(status.name)
+      }
+    }
+  }
+
+  StepJson { finding: finding.name, reports }
 }

@@ -20,6 +20,7 @@ pub table Action | urgency: Int {
 pub data AttemptSummary {
   number: AttemptNumber,
   standing: Standing,
+  evidence: Attempt,
   findings: Findings,
   contradictions: List<Contradiction>,
   follow_up: FollowUp?,  // Present while a step's outcome is unknown.
@@ -80,6 +81,7 @@ fn summarize(
   AttemptSummary {
     number,
     standing,
+    evidence: attempt,
     findings,
     contradictions: findings.contradictions(),
     follow_up: unknown_step(standing).map(step => follow_up(attempt, step, policy, now)),
