@@ -1,0 +1,36 @@
+#!/bin/sh
+# Runs the built program on many payments, and on one payment with many attempts.
+set -eu
+
+cat > table.csv <<END
+step,authorities,inquire_after,inquire_every,escalate_after
+debit,sending_bank settlement,90s,15m,2h
+credit,receiving_bank settlement,90s,15m,2h
+reversal,sending_bank,5m,1h,24h
+END
+
+# Every payment is debited. A quarter each are credited, refused, disputed and left in silence.
+header=payment,attempt,from,step,status,at
+awk -v count="${PAYMENTS:-200000}" 'BEGIN {
+  at = ",2027-01-07T10:00:00Z"
+  for (i = 0; i < count; i++) {
+    print "P" i ",1,us,debit,requested" at
+    print "P" i ",1,sending_bank,debit,succeeded" at
+    if (i % 4 == 0 || i % 4 == 2) print "P" i ",1,receiving_bank,credit,succeeded" at
+    if (i % 4 == 1 || i % 4 == 2) print "P" i ",1,settlement,credit,failed" at
+  }
+  for (i = 1; i <= count; i++) print "LONG," i ",sending_bank,debit,failed" at
+}' > rows
+{ echo $header; cat rows; } > messages.csv
+{ echo $header; sort -r rows rows; } > reordered.csv
+
+now=2027-01-07T10:05:00Z
+"$PROGRAM" table.csv messages.csv --now $now > out
+"$PROGRAM" table.csv reordered.csv --now $now | cmp - out
+
+count=${PAYMENTS:-200000}
+for verdict in 'paid done' 'reversal_due reverse' 'conflict escalate' 'credit_unknown inquire'; do
+  test "$(grep -c " $verdict:" out)" = $((count / 4))
+done
+grep -qx "LONG failed retry: attempt $((count + 1)) may be sent" out
+test "$("$PROGRAM" table.csv messages.csv --now $now --json | wc -l)" -eq $((count + 1))
