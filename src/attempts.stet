@@ -1,6 +1,6 @@
 // Where one attempt stands, given the evidence for its debit, its credit and its reversal.
 import ./evidence { Evidence, Finding }
-import ./messages { Message, Step }
+import ./messages { Message, Status, Step }
 import ./policy { Policy }
 
 pub data Attempt {
@@ -73,7 +73,57 @@ pub fn Findings.contradictions(self) -> List<Contradiction> {
   Contradiction.all.filter(contradiction => @shows(contradiction))
 }
 
+// The words that the claims use. They go straight to the reports, and not through the findings.
+pub spec fn Attempt.knows(self, policy: Policy, step: Step, status: Status) -> Bool {
+  any from in policy.for_step(step).authorities { @evidence(step).has_report(from, status) }
+}
+
+pub spec fn Attempt.is_disputed(self, policy: Policy, step: Step) -> Bool {
+  @knows(policy, step, :succeeded) and @knows(policy, step, :failed)
+}
+
+// The money is with the payee, went back to the payer, or never left. At most one can be so.
+pub spec fn Attempt.is_contradicted(self, policy: Policy) -> Bool {
+  is_credited = @knows(policy, :credit, :succeeded)
+  is_refunded = @knows(policy, :reversal, :succeeded)
+  never_left = @knows(policy, :debit, :failed)
+  @is_disputed(policy, :debit)
+    or @is_disputed(policy, :credit)
+    or @is_disputed(policy, :reversal)
+    or (is_credited and is_refunded)
+    or (is_credited and never_left)
+    or (is_refunded and never_left)
+}
+
+pub spec fn Attempt.is_closed(self, policy: Policy) -> Bool {
+  not @is_contradicted(policy)
+    and if @knows(policy, :debit, :failed) {
+      @knows(policy, :credit, :failed) or not @credit.may_have_moved()
+    } else {
+      @knows(policy, :reversal, :succeeded) and @knows(policy, :credit, :failed)
+    }
+}
+
+pub spec fn Attempt.is_paid(self, policy: Policy) -> Bool {
+  not @is_contradicted(policy)
+    and @knows(policy, :debit, :succeeded)
+    and @knows(policy, :credit, :succeeded)
+    and (@knows(policy, :reversal, :failed) or not @reversal.has_begun())
+}
+
+pub spec fn Attempt.is_refundable(self, policy: Policy) -> Bool {
+  not @is_contradicted(policy)
+    and @knows(policy, :debit, :succeeded)
+    and @knows(policy, :credit, :failed)
+    and not @reversal.has_begun()
+}
+
 pub fn Attempt.standing(self, policy: Policy) -> Standing {
+  claim (result == :conflict) == @is_contradicted(policy)
+  claim (result is :failed | :reversed) == @is_closed(policy)
+  claim (result == :paid) == @is_paid(policy)
+  claim (result == :reversal_due) == @is_refundable(policy)
+
   findings = @findings(policy)
   if Contradiction.all.any(contradiction => findings.shows(contradiction)) { return :conflict }
 

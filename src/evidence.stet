@@ -32,6 +32,8 @@ pub fn Evidence.record(edit self, event: Event, at: Moment) {
     }
   }
 
+  claim @was_requested == (old @was_requested or event == :requested)
+
   @first_heard = min(@first_heard else at, at)
   match event {
     :reported(from, status) => @reports[Int(from)][Int(status)] = true
@@ -58,11 +60,20 @@ pub fn Evidence.finding(self, authorities: [Participant]) -> Finding {
 
 // Whether anyone at all, authoritative or not, has given a sign that this step may move money.
 pub fn Evidence.may_have_moved(self) -> Bool {
+  claim result
+    == (@was_requested or any from: Participant {
+      @has_report(from, :succeeded) or @has_report(from, :pending) or @has_report(from, :timeout)
+    })
+
   @was_requested or @anyone_said(:succeeded) or @anyone_said(:pending) or @anyone_said(:timeout)
 }
 
 // Whether there's any sign that the step was tried, even without success.
-pub fn Evidence.has_begun(self) -> Bool { @may_have_moved() or @anyone_said(:failed) }
+pub fn Evidence.has_begun(self) -> Bool {
+  claim result == (@may_have_moved() or any from: Participant { @has_report(from, :failed) })
+
+  @may_have_moved() or @anyone_said(:failed)
+}
 
 fn Evidence.anyone_said(self, status: Status) -> Bool {
   Participant.all.any(from => @has_report(from, status))

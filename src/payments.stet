@@ -41,12 +41,72 @@ pub fn Payment.record(edit self, message: Message) {
 }
 
 pub fn Payment.assess(self, policy: Policy, now: Moment) -> Assessment {
-  var attempts = @numbers().map(number => summarize(number, @attempt(number), policy, now))
-  if attempts.count(attempt => attempt.is_credited()) > 1 {
-    attempts = attempts.map(attempt => attempt.marked_paid_twice())
+  // A retry needs every earlier attempt to be known to have failed, or to have been reversed.
+  claim if result.action == :retry {
+    result.attempt >= 2 and every number in 1..result.attempt { @attempt(number).is_closed(policy) }
   }
 
-  decide(attempts, now)
+  // And nothing else holds a retry back.
+  claim if not @has_gap() and every _, attempt in @attempts { attempt.is_closed(policy) } {
+    result.action == :retry
+  }
+
+  // Nobody pays twice: no authority has said that the payee has the money, and the new attempt
+  // hasn't been sent already.
+  claim if result.action == :retry {
+    every number, attempt in @attempts {
+      number < result.attempt and not attempt.knows(policy, :credit, :succeeded)
+    }
+  }
+
+  // Conflicting authoritative reports always go to a person.
+  claim if any _, attempt in @attempts { attempt.is_contradicted(policy) } {
+    result.standing == :conflict and result.action == :escalate
+  }
+
+  // So do two attempts that both paid.
+  claim every first, one in @attempts {
+    every second, other in @attempts {
+      if first != second
+          and one.knows(policy, :credit, :succeeded)
+          and other.knows(policy, :credit, :succeeded) {
+        result.standing == :conflict and result.action == :escalate
+      }
+    }
+  }
+
+  // A payment is never let go while any attempt is unknown, or has money stuck.
+  claim if result.action is :done | :retry {
+    every _, attempt in @attempts { attempt.is_paid(policy) or attempt.is_closed(policy) }
+  }
+
+  claim if result.action == :reverse { @attempt(result.attempt).is_refundable(policy) }
+
+  claim if result.action == :done { @attempt(result.attempt).is_paid(policy) }
+
+  claim if result.action == :wait {
+    result.follow_up is some(next)
+      and now < next.due_at() <= now + policy.for_step(next.step).escalate_after
+  }
+
+  attempts = @summaries(policy, now)
+  lead = most_urgent(attempts, now)
+  action = lead.action(now)
+
+  // The first missing attempt is unknown, so a payment with a gap is never finished.
+  prove if @has_gap() { action is not :retry | :done } by {
+    prove @numbers().has(@first_unused())
+    prove any summary in attempts { summary.number == @first_unused() }
+    prove @attempt(@first_unused()).standing(policy) == :debit_unknown
+  }
+
+  Assessment {
+    standing: lead.standing,
+    action,
+    attempt: if action == :retry { @first_unused() } else { lead.number },
+    follow_up: lead.follow_up,
+    attempts,
+  }
 }
 
 // An attempt that nobody has mentioned has no evidence.
@@ -54,20 +114,64 @@ pub fn Payment.attempt(self, number: AttemptNumber) -> Attempt {
   @attempts.get(number) else Attempt {}
 }
 
+fn Payment.first_unused(self) -> AttemptNumber {
+  claim not @attempts.has(result) and every number in 1..result { @attempts.has(number) }
+
+  var number: AttemptNumber = 1
+  while @attempts.has(number) { number += 1 }
+  number
+}
+
 // Lists the attempts in order. If there's a gap in the numbers, the first attempt that's missing is
 // listed too, since it must have been made. A payment with no messages is missing its first.
 fn Payment.numbers(self) -> List<AttemptNumber> {
+  claim not result.is_empty()
+  claim every number: AttemptNumber {
+    result.has(number) == (@attempts.has(number) or number == @first_unused() and @has_gap())
+  }
+
   var numbers = @attempts.keys()
-  if @first_missing() is some(number) { numbers.push(number) }
+  if @has_gap() { numbers.push(@first_unused()) }
   numbers.sorted()
 }
 
-fn Payment.first_missing(self) -> AttemptNumber? {
-  for number in 1..=max(@attempts.size, 1) {
-    if not @attempts.has(number) { return number }
+fn Payment.has_gap(self) -> Bool {
+  claim result == (not @attempts.has(1) or any number, _ in @attempts { number > @first_unused() })
+
+  unused = @first_unused()
+  unused == 1 or @attempts.any((number, _) => number > unused)
+}
+
+fn Payment.summaries(self, policy: Policy, now: Moment) -> List<AttemptSummary> {
+  claim result.size == @numbers().size
+  claim every at, summary in result {
+    summary.number == @numbers()[at]
+      and summary.evidence == @attempt(summary.number)
+      and summary.is_sound(policy, now)
   }
 
-  none
+  claim every one in result {
+    every other in result {
+      if one.number != other.number and one.is_credited() and other.is_credited() {
+        one.standing == :conflict
+      }
+    }
+  }
+
+  summaries = @numbers().map(number => summarize(number, @attempt(number), policy, now))
+  if summaries.count(summary => summary.is_credited()) <= 1 { return summaries }
+  summaries.map(summary => summary.marked_paid_twice())
+}
+
+// A summary has its own attempt's standing, unless another attempt makes that a conflict.
+spec fn AttemptSummary.is_sound(self, policy: Policy, now: Moment) -> Bool {
+  (@standing == @evidence.standing(policy)
+      or @standing == :conflict and @evidence.knows(policy, :credit, :succeeded))
+    and @findings == @evidence.findings(policy)
+    and @follow_up.map(next => next.step) == unknown_step(@standing)
+    and if @follow_up is some(next) {
+      next.due_at() <= now + policy.for_step(next.step).escalate_after
+    }
 }
 
 fn summarize(
@@ -142,20 +246,18 @@ fn AttemptSummary.outranks(self, other: AttemptSummary, now: Moment) -> Bool {
   @number > other.number
 }
 
-fn decide(take attempts: List<AttemptSummary>, now: Moment) -> Assessment {
+fn most_urgent(attempts: [AttemptSummary], now: Moment) -> AttemptSummary {
   require not attempts.is_empty()
+  claim attempts.has(result)
+  claim every attempt in attempts { attempt.action(now).urgency <= result.action(now).urgency }
+  claim every attempt in attempts {
+    if attempt.standing == :conflict { result.standing == :conflict }
+  }
 
   var lead = attempts[0]
   for attempt in attempts {
     if attempt.outranks(lead, now) { lead = attempt }
   }
 
-  action = lead.action(now)
-  Assessment {
-    standing: lead.standing,
-    action,
-    attempt: if action == :retry { attempts.size + 1 } else { lead.number },
-    follow_up: lead.follow_up,
-    attempts,
-  }
+  lead
 }
