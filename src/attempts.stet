@@ -42,11 +42,35 @@ pub fn Attempt.evidence(self, step: Step) -> read Evidence {
 }
 
 pub fn Attempt.record(edit self, message: Message) {
+  // A message is evidence about its own step, and no other.
+  claim self == (old self).after(message)
+
   match message.step {
     :debit => @debit.record(message.event, message.at)
     :credit => @credit.record(message.event, message.at)
     :reversal => @reversal.record(message.event, message.at)
   }
+}
+
+pub spec fn Attempt.after(self, message: Message) -> Attempt {
+  match message.step {
+    :debit => Attempt { ..self, debit: @debit.after(message.event, message.at) }
+    :credit => Attempt { ..self, credit: @credit.after(message.event, message.at) }
+    :reversal => Attempt { ..self, reversal: @reversal.after(message.event, message.at) }
+  }
+}
+
+// No later message clears a contradiction.
+pub proof fn conflict_stays(attempt: Attempt, message: Message, policy: Policy) {
+  require attempt.is_contradicted(policy)
+  claim attempt.after(message).is_contradicted(policy)
+}
+
+// Only an authority's definite answer changes what's known. Silence and hearsay never do.
+pub proof fn only_answers_count(attempt: Attempt, message: Message, policy: Policy) {
+  claim attempt.after(message).findings(policy) == attempt.findings(policy)
+    or message.event is :reported(from, :succeeded | :failed)
+      and policy.for_step(message.step).authorities.has(from)
 }
 
 pub fn Attempt.findings(self, policy: Policy) -> Findings {
@@ -55,6 +79,10 @@ pub fn Attempt.findings(self, policy: Policy) -> Findings {
     credit: @credit.finding(policy.credit.authorities),
     reversal: @reversal.finding(policy.reversal.authorities),
   }
+}
+
+pub fn Attempt.is_credited(self, policy: Policy) -> Bool {
+  @credit.finding(policy.credit.authorities) == :succeeded
 }
 
 pub fn Findings.shows(self, contradiction: Contradiction) -> Bool {

@@ -17,7 +17,13 @@ pub type Evidence {
   pub readonly last_inquiry: Moment? = none,
 }
 
-pub fn Evidence.new() -> Evidence { Evidence {} }
+pub fn Evidence.new() -> Evidence {
+  claim every from: Participant {
+    every status: Status { not result.has_report(from, status) }
+  }
+
+  Evidence {}
+}
 
 pub fn Evidence.has_report(self, from: Participant, status: Status) -> Bool {
   @reports[Int(from)][Int(status)]
@@ -40,6 +46,13 @@ pub fn Evidence.record(edit self, event: Event, at: Moment) {
     :requested => @was_requested = true
     :inquired => @last_inquiry = max(@last_inquiry else at, at)
   }
+}
+
+// A claim can't call a method that edits, so this records the event in a copy.
+pub fn Evidence.after(self, event: Event, at: Moment) -> Evidence {
+  var evidence = self
+  evidence.record(event, at)
+  evidence
 }
 
 pub fn Evidence.finding(self, authorities: [Participant]) -> Finding {

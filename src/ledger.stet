@@ -1,5 +1,5 @@
 // The evidence for many payments. This is where a user of the library starts.
-import ./messages { Message }
+import ./messages { AttemptNumber, Message }
 import ./payments { Assessment, Payment }
 import ./policy { Policy }
 
@@ -11,6 +11,18 @@ pub fn Ledger.new() -> Ledger { Ledger {} }
 
 // Messages may come in any order, and any number of times.
 pub fn Ledger.record(edit self, id: PaymentId, message: Message) {
+  // A message is evidence about its own attempt of its own payment, and no other.
+  claim every other: PaymentId {
+    every number: AttemptNumber {
+      @payment(other).attempt(number)
+        == if other == id and number == message.attempt {
+          (old self).payment(other).attempt(number).after(message)
+        } else {
+          (old self).payment(other).attempt(number)
+        }
+    }
+  }
+
   @payments.get_or_insert(id, Payment.new()).record(message)
 }
 
@@ -19,8 +31,12 @@ pub fn Ledger.ids(self) -> List<PaymentId> { @payments.keys().sorted() }
 
 // A payment with no messages is unknown, as any silent payment is.
 pub fn Ledger.assess(self, id: PaymentId, policy: Policy, now: Moment) -> Assessment {
+  claim result == @payment(id).assess(policy, now)
+
   match @payments.get(id) {
     some(payment) => payment.assess(policy, now)
     none => Payment.new().assess(policy, now)
   }
 }
+
+pub spec fn Ledger.payment(self, id: PaymentId) -> Payment { @payments.get(id) else Payment.new() }

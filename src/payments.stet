@@ -1,5 +1,8 @@
 // One payment: all of its attempts together, and what to do about it next.
+part proofs/order
+
 import ./attempts { Attempt, Contradiction, Findings, Standing }
+import ./evidence { Evidence }
 import ./messages { AttemptNumber, Message, Step }
 import ./policy { Policy }
 import ./schedule { FollowUp, follow_up }
@@ -36,8 +39,40 @@ pub data Assessment {
 
 pub fn Payment.new() -> Payment { Payment {} }
 
+pub fn Payment.of(messages: [Message]) -> Payment {
+  claim every number: AttemptNumber {
+    result.attempts.get(number) == replayed(none, number, messages)
+  }
+
+  var payment = Payment.new()
+  for at, message in messages {
+    invariant every number: AttemptNumber {
+      payment.attempts.get(number) == replayed(none, number, messages[..at])
+    }
+
+    payment.record(message)
+  }
+
+  payment
+}
+
 pub fn Payment.record(edit self, message: Message) {
+  // A message is evidence about its own attempt, and no other.
+  claim every number: AttemptNumber {
+    @attempts.get(number) == applied((old @attempts).get(number), number, message)
+  }
+
   @attempts.get_or_insert(message.attempt, Attempt {}).record(message)
+}
+
+// What the attempt with this number becomes after a message, which may be about another attempt.
+spec fn applied(attempt: Attempt?, number: AttemptNumber, message: Message) -> Attempt? {
+  if message.attempt == number { (attempt else Attempt {}).after(message) } else { attempt }
+}
+
+spec fn replayed(attempt: Attempt?, number: AttemptNumber, messages: [Message]) -> Attempt? {
+  last = messages.last() else return attempt
+  applied(replayed(attempt, number, messages[..messages.size - 1]), number, last)
 }
 
 pub fn Payment.assess(self, policy: Policy, now: Moment) -> Assessment {
@@ -93,6 +128,15 @@ pub fn Payment.assess(self, policy: Policy, now: Moment) -> Assessment {
   lead = most_urgent(attempts, now)
   action = lead.action(now)
 
+  // No attempt is left out of the comparison.
+  prove every number, attempt in @attempts {
+    attempts.has(summarize(number, attempt, @is_paid_twice(policy), policy, now))
+  } by {
+    prove @numbers().has(number)
+  }
+
+  prove lead == summarize(lead.number, @attempt(lead.number), @is_paid_twice(policy), policy, now)
+
   // The first missing attempt is unknown, so a payment with a gap is never finished.
   prove if @has_gap() { action is not :retry | :done } by {
     prove @numbers().has(@first_unused())
@@ -126,6 +170,7 @@ fn Payment.first_unused(self) -> AttemptNumber {
 // listed too, since it must have been made. A payment with no messages is missing its first.
 fn Payment.numbers(self) -> List<AttemptNumber> {
   claim not result.is_empty()
+  claim result.strictly_sorted((a, b) => a < b)
   claim every number: AttemptNumber {
     result.has(number) == (@attempts.has(number) or number == @first_unused() and @has_gap())
   }
@@ -142,52 +187,74 @@ fn Payment.has_gap(self) -> Bool {
   unused == 1 or @attempts.any((number, _) => number > unused)
 }
 
-fn Payment.summaries(self, policy: Policy, now: Moment) -> List<AttemptSummary> {
-  claim result.size == @numbers().size
-  claim every at, summary in result {
-    summary.number == @numbers()[at]
-      and summary.evidence == @attempt(summary.number)
-      and summary.is_sound(policy, now)
-  }
-
-  claim every one in result {
-    every other in result {
-      if one.number != other.number and one.is_credited() and other.is_credited() {
-        one.standing == :conflict
-      }
+fn Payment.is_paid_twice(self, policy: Policy) -> Bool {
+  claim result == any first, one in @attempts {
+    any second, other in @attempts {
+      first != second and one.is_credited(policy) and other.is_credited(policy)
     }
   }
 
-  summaries = @numbers().map(number => summarize(number, @attempt(number), policy, now))
-  if summaries.count(summary => summary.is_credited()) <= 1 { return summaries }
-  summaries.map(summary => summary.marked_paid_twice())
+  var credited: AttemptNumber? = none
+  for number, attempt in @attempts {
+    invariant every seen, earlier in @attempts {
+      if not _rest.has(seen) and earlier.is_credited(policy) { credited == seen }
+    }
+
+    invariant if credited is some(seen) {
+      not _rest.has(seen) and @attempts.get(seen) is some(earlier) and earlier.is_credited(policy)
+    }
+
+    if not attempt.is_credited(policy) { continue }
+    if credited is not none { return true }
+    credited = number
+  }
+
+  false
 }
 
-// A summary has its own attempt's standing, unless another attempt makes that a conflict.
-spec fn AttemptSummary.is_sound(self, policy: Policy, now: Moment) -> Bool {
-  (@standing == @evidence.standing(policy)
-      or @standing == :conflict and @evidence.knows(policy, :credit, :succeeded))
-    and @findings == @evidence.findings(policy)
-    and @follow_up.map(next => next.step) == unknown_step(@standing)
-    and if @follow_up is some(next) {
-      next.due_at() <= now + policy.for_step(next.step).escalate_after
-    }
+fn Payment.summaries(self, policy: Policy, now: Moment) -> List<AttemptSummary> {
+  claim result.size == @numbers().size
+  claim every at, number in @numbers() {
+    result[at] == summarize(number, @attempt(number), @is_paid_twice(policy), policy, now)
+  }
+
+  is_paid_twice = @is_paid_twice(policy)
+  @numbers().map(number => summarize(number, @attempt(number), is_paid_twice, policy, now))
 }
 
 fn summarize(
   number: AttemptNumber,
   attempt: Attempt,
+  is_paid_twice: Bool,
   policy: Policy,
   now: Moment,
 ) -> AttemptSummary {
-  standing = attempt.standing(policy)
+  claim result.number == number
+  claim result.standing
+    == if is_paid_twice and attempt.is_credited(policy) {
+      :conflict
+    } else {
+      attempt.standing(policy)
+    }
+
+  claim result.follow_up.map(next => next.step) == unknown_step(result.standing)
+  claim if result.follow_up is some(next) {
+    next.due_at() <= now + policy.for_step(next.step).escalate_after
+  }
+
   findings = attempt.findings(policy)
+  var standing = attempt.standing(policy), contradictions = findings.contradictions()
+  if is_paid_twice and attempt.is_credited(policy) {
+    standing = :conflict
+    contradictions.push(:paid_twice)
+  }
+
   AttemptSummary {
     number,
     standing,
     evidence: attempt,
     findings,
-    contradictions: findings.contradictions(),
+    contradictions,
     follow_up: unknown_step(standing).map(step => follow_up(attempt, step, policy, now)),
   }
 }
@@ -197,18 +264,6 @@ table unknown_step(standing: Standing) -> Step? {
   :credit_unknown   => :credit
   :reversal_unknown => :reversal
   else              => none
-}
-
-fn AttemptSummary.is_credited(self) -> Bool { @findings.credit == :succeeded }
-
-fn AttemptSummary.marked_paid_twice(self) -> AttemptSummary {
-  if not @is_credited() { return self }
-  AttemptSummary {
-    ..self,
-    standing: :conflict,
-    contradictions: @contradictions + [:paid_twice],
-    follow_up: none,
-  }
 }
 
 // What this attempt would call for if it were the payment's only one.
