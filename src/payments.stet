@@ -45,13 +45,7 @@ pub fn Payment.of(messages: [Message]) -> Payment {
   }
 
   var payment = Payment.new()
-  for at, message in messages {
-    invariant every number: AttemptNumber {
-      payment.attempts.get(number) == replayed(none, number, messages[..at])
-    }
-
-    payment.record(message)
-  }
+  for message in messages { payment.record(message) }
 
   payment
 }

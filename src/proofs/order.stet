@@ -18,7 +18,7 @@ pub proof fn order_and_duplicates_are_ignored(
   prove every number: AttemptNumber { replayed(none, number, a) == replayed(none, number, b) } by {
     replays_commute(none, number, a, b)
     known_messages_add_nothing(none, number, a, b)
-    known_messages_add_nothing(none, number, b, a)
+    known_messages_add_nothing(none, number, b, a)  // The same argument, the other way round.
   }
 
   same_evidence_same_assessment(Payment.of(a), Payment.of(b), policy, now)
@@ -83,6 +83,7 @@ proof fn known_message_adds_nothing(
   last = known[known.size - 1]
   rest = known[..known.size - 1]
   if last == message {
+    // This is where duplicates drop out. The other branch only moves the message back past `last`.
     repeat_adds_nothing(replayed(attempt, number, rest), number, message)
   } else {
     known_message_adds_nothing(attempt, number, rest, message)
