@@ -20,3 +20,25 @@
 6. Nobody is refunded twice, or for a payment that arrived. A reversal is advised only when the debit
    is known to have succeeded and the credit to have failed, and no reversal has begun.
 7. No payment is forgotten. While its outcome is unknown, an inquiry or an escalation is always due.
+
+## Other rules
+- One authority's answer is enough. The library doesn't wait for the others, and if one of them
+  disagrees later, that's a conflict.
+- An authority that changes its own answer is in conflict with itself, whatever the times say. That
+  includes a reversal that failed and is later reported as succeeded.
+- A report from anyone else is hearsay. It's shown in the JSON, and is never a contradiction.
+- A failed debit ends an attempt without a report on the credit, unless the credit was requested or
+  anyone called it succeeded, pending or timed out. Then an authority has to answer first.
+- A reversal has begun once it's requested, or anyone reports anything but `not_found` about it. A
+  paid attempt stays open until such a reversal is known to have failed.
+- A reversal that's due stays `reverse` until it has begun. Its deadline doesn't run before then.
+- An escalation for silence ends when the answer arrives. No inquiries are planned meanwhile.
+- If the attempt numbers have a gap, the first missing attempt is listed as unknown.
+- With several attempts, the most urgent speaks for the payment: a conflict, then `escalate`,
+  `reverse`, `inquire`, `wait`, `done` and `retry`. Ties go to the one that's due first, and then to
+  the latest attempt.
+- Every message counts as evidence, even if it's dated after `now`. If a step has no start, or a start
+  in the future, an inquiry is due at once, and recording that inquiry starts the clock.
+- An inquiry that's dated in the future holds back later inquiries, but never the escalation.
+- In a file, a payment's id is printable ASCII with no spaces, and its case matters. Spaces around a
+  cell and extra columns are ignored.
