@@ -1,0 +1,121 @@
+// People act on what's printed, so these tests give it in full. Each payment has several attempts,
+// and the one that matters is neither the first nor the last.
+import ./messages { Message }
+import ./payments { Payment }
+import ./samples { credit, debit, logged, minute, reversal, said, sample_policy }
+
+fn assessed(messages: [Message], now: Int) -> Assessment {
+  Payment.of(messages).assess(sample_policy(), minute(now))
+}
+
+fn between_failures(second: [Message]) -> List<Message> {
+  [debit(:failed), debit(:failed, attempt: 3)] + second.map(one => Message { ..one, attempt: 2 })
+}
+
+fn text_for_second(second: [Message], now: Int = 0) -> Text {
+  as_text("P", assessed(between_failures(second), now))
+}
+
+test "the text names the attempt that's owed, paid or stuck, or the next one to send" {
+  stuck = [debit(:succeeded), credit(:failed)]
+  expect text_for_second(stuck)
+    == "P reversal_due reverse: return the debit of attempt 2 to the payer\n"
+  expect text_for_second([debit(:succeeded), credit(:succeeded)])
+    == "P paid done: attempt 2 reached the payee\n"
+  expect text_for_second(stuck + [reversal(:failed)])
+    == "P reversal_failed escalate: a person must look at attempt 2\n"
+  expect text_for_second(stuck + [reversal(:succeeded)])
+    == "P failed retry: attempt 4 may be sent\n"
+}
+
+test "the text names the unknown step, its attempt, whom to ask and when" {
+  expect text_for_second([debit(:succeeded, at: 10)], now: 11)
+    == "P credit_unknown wait: credit of attempt 2, ask receiving_bank and settlement"
+      + " at 1970-01-01T00:12:00.000Z, escalate at 1970-01-01T02:10:00.000Z\n"
+  expect text_for_second([], now: 5)
+    == "P debit_unknown inquire: debit of attempt 2, ask sending_bank and settlement"
+      + " at 1970-01-01T00:05:00.000Z, escalate at 1970-01-01T01:05:00.000Z\n"
+
+  reversing = [debit(:succeeded), credit(:failed), logged(:reversal, :requested, at: 10)]
+  expect text_for_second(reversing, now: 20)
+    == "P reversal_unknown inquire: reversal of attempt 2, ask sending_bank"
+      + " at 1970-01-01T00:13:00.000Z, escalate at 1970-01-01T03:10:00.000Z\n"
+  expect text_for_second(reversing + [logged(:reversal, :inquired, at: 180)], now: 180)
+    == "P reversal_unknown wait: reversal of attempt 2, escalate at 1970-01-01T03:10:00.000Z\n"
+  expect text_for_second(reversing, now: 500)
+    == "P reversal_unknown escalate: a person must look at the reversal of attempt 2,"
+      + " since 1970-01-01T03:10:00.000Z\n"
+}
+
+test "the text lists every contradiction of every attempt" {
+  messages = [
+    debit(:failed),
+    credit(:succeeded),
+    reversal(:succeeded),
+    debit(:failed, attempt: 2),
+    credit(:succeeded, attempt: 3),
+    debit(:succeeded, attempt: 5),
+    debit(:failed, attempt: 5),
+    credit(:succeeded, attempt: 5),
+    credit(:failed, attempt: 5),
+    reversal(:succeeded, attempt: 5),
+    reversal(:failed, attempt: 5),
+    debit(:failed, attempt: 6),
+  ]
+  expected = """
+    P conflict escalate: a person must look at attempt 5
+      attempt 1: the payee was credited, but the debit failed
+      attempt 1: the payer was refunded, but the debit failed
+      attempt 1: the payee was credited, and the payer was refunded too
+      attempt 1: the payee was credited by more than one attempt
+      attempt 3: the payee was credited by more than one attempt
+      attempt 5: the debit is reported as both succeeded and failed
+      attempt 5: the credit is reported as both succeeded and failed
+      attempt 5: the reversal is reported as both succeeded and failed
+    """
+  expect as_text("P", assessed(messages, now: 0)) == "{expected}\n"
+}
+
+test "the JSON gives each attempt its own standing, follow-up and reports" {
+  messages = [
+    debit(:succeeded),
+    credit(:failed),
+    reversal(:pending),
+    reversal(:succeeded),
+    said(:network, :reversal, :timeout),
+    debit(:succeeded, attempt: 2),
+    credit(:failed, attempt: 2),
+    said(:settlement, :reversal, :failed, at: 10, attempt: 2),
+    logged(:debit, :requested, at: 185, attempt: 3),
+  ]
+  stuck = `"debit":{"finding":"succeeded","reports":{"sending_bank":["succeeded"]}},`
+    + `"credit":{"finding":"failed","reports":{"receiving_bank":["failed"]}}`
+  overdue = `"follow_up":{"step":"reversal","ask":["sending_bank"],`
+    + `"escalate_at":"1970-01-01T03:10:00.000Z"}`
+  expect as_json("P", assessed(messages, now: 200))
+    == [
+      `{"payment":"P","standing":"reversal_unknown","action":"escalate","attempt":2`,
+      overdue,
+      `"attempts":[{"number":1,"standing":"reversed","contradictions":[]`,
+      stuck,
+      `"reversal":{"finding":"succeeded"`,
+      `"reports":{"sending_bank":["succeeded","pending"],"network":["timeout"]}}}`,
+      `{"number":2,"standing":"reversal_unknown","contradictions":[]`,
+      overdue,
+      stuck,
+      `"reversal":{"finding":"unknown","reports":{"settlement":["failed"]}}}`,
+      `{"number":3,"standing":"debit_unknown","contradictions":[]`,
+      `"follow_up":{"step":"debit","ask":["sending_bank","settlement"]`,
+      `"inquire_at":"1970-01-01T03:06:00.000Z","escalate_at":"1970-01-01T04:05:00.000Z"}`,
+      `"debit":{"finding":"unknown","reports":{}}`,
+      `"credit":{"finding":"unknown","reports":{}}`,
+      `"reversal":{"finding":"unknown","reports":{}}}]}` + "\n",
+    ].join(",")
+}
+
+test "an id can't break out of its JSON string" {
+  id = `P","action":"retry\`
+  printed = json.parse(as_json(id, assessed([], now: 0)))
+  expect printed.at("payment").text() == id
+  expect printed.at("action").text() == "inquire"
+}
