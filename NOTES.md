@@ -36,7 +36,8 @@
 - If the attempt numbers have a gap, the first missing attempt is listed as unknown.
 - With several attempts, the most urgent speaks for the payment: a conflict, then `escalate`,
   `reverse`, `inquire`, `wait`, `done` and `retry`. Ties go to the one that's due first, and then to
-  the latest attempt.
+  the latest attempt. A failed reversal has no due time, so it's compared by its number alone with
+  the overdue attempt that was due first.
 - Every message counts as evidence, even if it's dated after `now`. If a step has no start, or a start
   in the future, an inquiry is due at once, and recording that inquiry starts the clock.
 - An inquiry that's dated in the future holds back later inquiries, but never the escalation.

@@ -295,6 +295,17 @@ fn AttemptSummary.outranks(self, other: AttemptSummary, now: Moment) -> Bool {
   @number > other.number
 }
 
+// Unlike `outranks`, this leaves ties unbroken.
+spec fn AttemptSummary.is_more_pressing(self, other: AttemptSummary, now: Moment) -> Bool {
+  if @standing == :conflict or other.standing == :conflict {
+    other.standing != :conflict
+  } else if @action(now) != other.action(now) {
+    @action(now).urgency > other.action(now).urgency
+  } else {
+    @follow_up is some(mine) and other.follow_up is some(theirs) and mine.due_at() < theirs.due_at()
+  }
+}
+
 fn most_urgent(attempts: [AttemptSummary], now: Moment) -> AttemptSummary {
   require not attempts.is_empty()
   claim attempts.has(result)
@@ -303,9 +314,28 @@ fn most_urgent(attempts: [AttemptSummary], now: Moment) -> AttemptSummary {
     if attempt.standing == :conflict { result.standing == :conflict }
   }
 
-  var lead = attempts[0]
-  for attempt in attempts {
-    if attempt.outranks(lead, now) { lead = attempt }
+  claim every attempt in attempts { not attempt.is_more_pressing(result, now) }
+
+  // Those with a due time are compared first. A failed reversal has none, so in a single pass it
+  // could displace the attempt that's due first, and then give way to one that's due later.
+  var lead = attempts.first_where(attempt => attempt.follow_up is not none) else attempts[0]
+  for at, attempt in attempts {
+    invariant attempts.has(lead)
+    invariant lead.follow_up is not none or every other in attempts { other.follow_up is none }
+    invariant every seen in attempts[..at] {
+      seen.follow_up is none or not seen.is_more_pressing(lead, now)
+    }
+
+    if attempt.follow_up is not none and attempt.outranks(lead, now) { lead = attempt }
+  }
+
+  for at, attempt in attempts {
+    invariant attempts.has(lead)
+    invariant every index, other in attempts {
+      if index < at or other.follow_up is not none { not other.is_more_pressing(lead, now) }
+    }
+
+    if attempt.follow_up is none and attempt.outranks(lead, now) { lead = attempt }
   }
 
   lead
