@@ -1,10 +1,12 @@
 // Compares the library with a slow model that searches the raw messages for every fact.
 import random
-import ./attempts { Standing }
+import ./attempts { Contradiction, Findings, Standing }
+import ./evidence { Finding }
 import ./messages { AttemptNumber, Event, Message, Participant, Status, Step }
 import ./payments { Action, Assessment, Payment }
 import ./policy { Policy, StepPolicy }
-import ./samples { minute, sample_policy }
+import ./samples { credit, debit, logged, minute, reversal, sample_policy }
+import ./schedule { FollowUp }
 
 // There are few attempts and times, so that messages often meet and tie.
 type SmallNumber = Int where 1 <= it <= 3
@@ -95,22 +97,105 @@ fn Story.standing(self) -> Standing {
   if credited { :paid } else if @is_open(:reversal) { :reversal_due } else { :reversal_failed }
 }
 
-// Returns what silence about a step calls for, and when that's next due.
-fn Story.chase(self, step: Step, now: Moment) -> (Action, Moment) {
+fn Story.finding(self, step: Step) -> Finding {
+  if @is_open(step) { return :unknown }
+  if not @knows(step, :failed) { return :succeeded }
+  if @knows(step, :succeeded) { :disputed } else { :failed }
+}
+
+// A step that's disputed is named as that, and isn't also set against the other steps.
+fn Story.contradictions(self, is_paid_twice: Bool) -> List<Contradiction> {
+  credited = @finding(:credit) == :succeeded
+  refunded = @finding(:reversal) == :succeeded
+  not_debited = @finding(:debit) == :failed
+  var found = List<Contradiction>()
+  if @finding(:debit) == :disputed { found.push(:debit_disputed) }
+  if @finding(:credit) == :disputed { found.push(:credit_disputed) }
+  if @finding(:reversal) == :disputed { found.push(:reversal_disputed) }
+  if credited and not_debited { found.push(:credited_without_debit) }
+  if refunded and not_debited { found.push(:reversed_without_debit) }
+  if credited and refunded { found.push(:credited_and_reversed) }
+  if credited and is_paid_twice { found.push(:paid_twice) }
+  found
+}
+
+// What one attempt calls for, and when that's due.
+data Call { action: Action, due_at: Moment? = none, follow_up: FollowUp? = none }
+
+fn Story.chase(self, step: Step, now: Moment) -> Call {
   timing = @timing(step)
+  plan = FollowUp {
+    step,
+    ask: timing.authorities,
+    inquire_at: now,
+    escalate_at: now + timing.escalate_after,
+  }
+
   counted =
     @messages.filter(message => message.at <= now and (step != :reversal or message.step == step))
-  start = counted.map(message => message.at).min() else return (:inquire, now)
+  start = counted.map(message => message.at).min()
+    else return Call { action: :inquire, due_at: now, follow_up: plan }
   deadline = start + timing.escalate_after
-  if deadline <= now { return (:escalate, deadline) }
   inquiries = @messages.filter(message => message.step == step and message.event == :inquired)
   next = inquiries.map(message => message.at + timing.inquire_every).max()
     else (start + timing.inquire_after)
-  if next <= now { (:inquire, next) } else { (:wait, min(next, deadline)) }
+  if deadline <= now or deadline <= next {
+    return Call {
+      action: if deadline <= now { :escalate } else { :wait },
+      due_at: deadline,
+      follow_up: FollowUp { ..plan, inquire_at: none, escalate_at: deadline },
+    }
+  }
+
+  Call {
+    action: if next <= now { :inquire } else { :wait },
+    due_at: next,
+    follow_up: FollowUp { ..plan, inquire_at: next, escalate_at: deadline },
+  }
+}
+
+data Verdict {
+  number: Int,
+  standing: Standing,
+  findings: Findings,
+  contradictions: List<Contradiction>,
+  call: Call,
+}
+
+fn Story.verdict(self, number: Int, is_paid_twice: Bool, now: Moment) -> Verdict {
+  contradictions = @contradictions(is_paid_twice)
+  standing: Standing = if contradictions.has(:paid_twice) { :conflict } else { @standing() }
+  findings = Findings {
+    debit: @finding(:debit),
+    credit: @finding(:credit),
+    reversal: @finding(:reversal),
+  }
+
+  call = match standing {
+    :debit_unknown => @chase(:debit, now)
+    :credit_unknown => @chase(:credit, now)
+    :reversal_unknown => @chase(:reversal, now)
+    :conflict | :reversal_failed => Call { action: :escalate }
+    :reversal_due => Call { action: :reverse }
+    :paid => Call { action: :done }
+    :failed | :reversed => Call { action: :retry }
+  }
+
+  Verdict { number, standing, findings, contradictions, call }
+}
+
+// Narrows the attempts down to the one that speaks for the payment, a rule at a time.
+fn lead_of(verdicts: [Verdict]) -> Verdict {
+  if verdicts.last_where(one => one.standing == :conflict) is some(conflict) { return conflict }
+  by_urgency: List<Action> = [:escalate, :reverse, :inquire, :wait, :done, :retry]
+  action = by_urgency.first_where(wanted => verdicts.any(one => one.call.action == wanted))
+  tied = verdicts.filter(one => one.call.action == action)
+  soonest = tied.filter_map(one => one.call.due_at).min()
+  tied.last_where(one => one.call.due_at is none or one.call.due_at == soonest)
+    else panic("no attempts")
 }
 
 fn expect_agreement(messages: [Message], policy: Policy, now: Moment) {
-  assessment = assessed(messages, policy, now)
   latest = messages.map(message => message.attempt).max() else 1
   var stories = List<(Int, Story)>(), has_gap = false
   for number in 1..=latest {
@@ -121,59 +206,25 @@ fn expect_agreement(messages: [Message], policy: Policy, now: Moment) {
   }
 
   // A credit that's disputed is a conflict already, and doesn't count as a second payment.
-  paid = stories
-    .filter(((_, story)) => story.knows(:credit, :succeeded) and not story.knows(:credit, :failed))
-    .map(((number, _)) => number)
-  var standings = List<(Int, Standing)>()
-  var calls = List<(Action, Int)>()
-  var due = List<(Action, Moment)>()
-  for (number, story) in stories {
-    standing: Standing = if paid.size > 1 and paid.has(number) {
-      :conflict
-    } else {
-      story.standing()
-    }
+  is_paid_twice = stories.count(((_, story)) => story.finding(:credit) == :succeeded) > 1
+  verdicts = stories.map(((number, story)) => story.verdict(number, is_paid_twice, now))
 
-    standings.push((number, standing))
-    step: Step = match standing {
-      :debit_unknown => :debit
-      :credit_unknown => :credit
-      :reversal_unknown => :reversal
-      :conflict | :reversal_failed => {
-        calls.push((:escalate, number))
-        continue
-      }
-      :reversal_due => {
-        calls.push((:reverse, number))
-        continue
-      }
-      :paid => {
-        calls.push((:done, number))
-        continue
-      }
-      :failed | :reversed => {
-        calls.push((:retry, latest + 1))
-        continue
-      }
-    }
-
-    chase = story.chase(step, now)
-    calls.push((chase.0, number))
-    due.push(chase)
+  assessment = assessed(messages, policy, now)
+  expect assessment.attempts.size == verdicts.size
+  for at, verdict in verdicts {
+    attempt = assessment.attempts[at]
+    expect attempt.number == verdict.number
+    expect attempt.standing == verdict.standing
+    expect attempt.findings == verdict.findings
+    expect attempt.contradictions == verdict.contradictions
+    expect attempt.follow_up == verdict.call.follow_up
   }
 
-  expect assessment.attempts.map(attempt => (Int(attempt.number), attempt.standing)) == standings
-  by_urgency: List<Action> = [:escalate, :reverse, :inquire, :wait, :done, :retry]
-  action =
-    by_urgency.first_where(wanted => calls.any(call => call.0 == wanted)) else panic("no attempts")
-  expect assessment.action == action
-  expect calls.has((action, assessment.attempt))
-  expect standings.has((min(assessment.attempt, latest), assessment.standing))
-  expect (assessment.standing == :conflict) == standings.any(each_one => each_one.1 == :conflict)
-  if action is :wait | :inquire {
-    soonest = due.filter(chase => chase.0 == action).map(chase => chase.1).min()
-    expect assessment.follow_up.map(next => next.due_at()) == soonest
-  }
+  lead = lead_of(verdicts)
+  expect assessment.action == lead.call.action
+  expect assessment.attempt == if lead.call.action == :retry { latest + 1 } else { lead.number }
+  expect assessment.standing == lead.standing
+  expect assessment.follow_up == lead.call.follow_up
 }
 
 test "any messages, under any table, agree with the model" (
@@ -219,6 +270,39 @@ test "every pair of attempts agrees with the model" {
   seconds = histories(2)
   for first in histories(1) {
     for second in seconds { expect_agreement(first + second, policy, now) }
+  }
+}
+
+// One way to reach each standing, and none at all. Each unknown step is started at two times, so
+// that attempts can be due together or in either order.
+fn outcomes(attempt: AttemptNumber) -> List<List<Message>> {
+  stuck = [debit(:succeeded), credit(:failed)]
+  var all: List<List<Message>> = [
+    [],
+    [debit(:failed)],
+    [debit(:failed), debit(:succeeded)],
+    [debit(:succeeded), credit(:succeeded)],
+    stuck,
+    stuck + [reversal(:failed)],
+    stuck + [reversal(:succeeded)],
+  ]
+  for at in [0, 1] {
+    all.push([debit(:pending, at)])
+    all.push([debit(:succeeded, at)])
+    all.push(stuck + [logged(:reversal, :requested, at)])
+  }
+
+  all.map(messages => messages.map(message => Message { ..message, attempt }))
+}
+
+// A ranking can be right for every pair and still go round in a circle, which takes three to show.
+test "every three attempts agree with the model" {
+  policy = sample_policy()
+  now = minute(each(0, 1, 2, 60, 121, 900))
+  for first in outcomes(1) {
+    for second in outcomes(2) {
+      for third in outcomes(3) { expect_agreement(first + second + third, policy, now) }
+    }
   }
 }
 
