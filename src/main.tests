@@ -1,6 +1,8 @@
 // These tests run the real main on a simulated machine.
 import tasks
 import server/scenarios { CommandResult, run_command, start_command, write_file }
+import ./payments { Payment }
+import ./samples { Drawn, Minutes, minute }
 
 const table_file: [u8] = embed "../example/table.csv"
 const messages_file: [u8] = embed "../example/messages.csv"
@@ -63,6 +65,57 @@ test "--json gives the follow-up, the contradictions and who said what" with sce
         `"reports":{"receiving_bank":["failed"],"settlement":["succeeded"]}}`,
         reversal + "}]}",
       ].join(",")
+  })
+}
+
+// These ids differ only in case or length, and are listed in the order that they're printed.
+table Id | text: Str {
+  upper  | "P1"
+  longer | "P10"
+  lower  | "p1"
+}
+
+data DrawnRow { id: Id, drawn: Drawn, is_in_second_file: Bool }
+
+fn as_csv(rows: [DrawnRow]) -> Text {
+  var text = "payment,attempt,from,step,status,at\n"
+  for row in rows {
+    Drawn { attempt, step, event, at } = row.drawn
+    (from, status) = match event {
+      :reported(participant, reported) => (participant.name, reported.name)
+      :requested => ("us", "requested")
+      :inquired => ("us", "inquired")
+    }
+
+    text.add("{row.id.text},{attempt},{from},{step},{status},{minute(at)}\n")
+  }
+
+  text
+}
+
+test "any rows, however they're split, ordered or repeated, print what the library decides" (
+  rows: List<DrawnRow>,
+  now: Minutes,
+) with scenarios {
+  policy = input.read_policy(table_file.utf8_lossy())
+  var text = "", json_lines = ""
+  for id in Id.all {
+    messages = rows.filter(row => row.id == id).map(row => row.drawn.message())
+    if messages.is_empty() { continue }
+    assessment = Payment.of(messages).assess(policy, minute(now))
+    text.add(output.as_text(id.text, assessment))
+    json_lines.add(output.as_json(id.text, assessment))
+  }
+
+  with_tool(() => {
+    write_file("first", as_csv(rows.filter(row => not row.is_in_second_file)))
+    write_file("second", as_csv(rows.filter(row => row.is_in_second_file)))
+    write_file("backwards", as_csv(rows.reversed()))
+    for files in ["first second", "backwards", "second backwards first"] {
+      command = "table {files} --now {minute(now)}"
+      expect run_command(command) == CommandResult { stdout: text }
+      expect run_command("{command} --json") == CommandResult { stdout: json_lines }
+    }
   })
 }
 

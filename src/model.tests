@@ -5,22 +5,13 @@ import ./evidence { Finding }
 import ./messages { AttemptNumber, Event, Message, Participant, Status, Step }
 import ./payments { Action, Assessment, Payment }
 import ./policy { Policy, StepPolicy }
-import ./samples { credit, debit, logged, minute, reversal, sample_policy }
+import ./samples { Drawn, Minutes, credit, debit, logged, minute, reversal, sample_policy }
 import ./schedule { FollowUp }
-
-// There are few attempts and times, so that messages often meet and tie.
-type SmallNumber = Int where 1 <= it <= 3
-type Minutes = Int where 0 <= it <= 200
-data Drawn { attempt: SmallNumber, step: Step, event: Event, at: Minutes }
 
 data DrawnTable {
   debit: (Participant, Participant),
   credit: (Participant, Participant),
   reversal: Participant,
-}
-
-fn Drawn.message(self) -> Message {
-  Message { attempt: @attempt, step: @step, event: @event, at: minute(@at) }
 }
 
 fn DrawnTable.policy(self) -> Policy {

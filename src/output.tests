@@ -1,8 +1,8 @@
 // People act on what's printed, so these tests give it in full. Each payment has several attempts,
 // and the one that matters is neither the first nor the last.
-import ./messages { Message }
+import ./messages { Message, Step }
 import ./payments { Payment }
-import ./samples { credit, debit, logged, minute, reversal, said, sample_policy }
+import ./samples { Drawn, Minutes, credit, debit, logged, minute, reversal, said, sample_policy }
 
 fn assessed(messages: [Message], now: Int) -> Assessment {
   Payment.of(messages).assess(sample_policy(), minute(now))
@@ -118,4 +118,50 @@ test "an id can't break out of its JSON string" {
   printed = json.parse(as_json(id, assessed([], now: 0)))
   expect printed.at("payment").text() == id
   expect printed.at("action").text() == "inquire"
+}
+
+fn texts(list: json.Node) -> List<Text> { list.items().map(item => item.text()) }
+
+test "the JSON has every report that was made, in its place, and no other" (
+  drawn: List<Drawn>,
+  now: Minutes,
+) {
+  messages = drawn.map(one => one.message())
+  var made = Set<Text>()
+  for message in messages {
+    if message.event is :reported(from, status) {
+      made.add("{message.attempt} {message.step} {from} {status}")
+    }
+  }
+
+  printed = json.parse(as_json("P", assessed(messages, now)))
+  var shown = Set<Text>()
+  for attempt in printed.at("attempts").items() {
+    for step in Step.all {
+      for report in attempt.at(step.name).at("reports").entries() {
+        for status in texts(report.value) {
+          shown.add("{attempt.at("number").int()} {step} {report.name} {status}")
+        }
+      }
+    }
+  }
+
+  expect shown == made
+}
+
+test "the JSON has the library's decision, and every contradiction" (
+  drawn: List<Drawn>,
+  now: Minutes,
+) {
+  assessment = assessed(drawn.map(one => one.message()), now)
+  printed = json.parse(as_json("P", assessment))
+  expect printed.at("standing").text() == assessment.standing.name
+  expect printed.at("action").text() == assessment.action.name
+  expect printed.at("attempt").int() == assessment.attempt
+  expect printed.at("attempts").items().count() == assessment.attempts.size
+  for at, attempt in assessment.attempts {
+    shown = printed.at("attempts").item(at)
+    expect shown.at("standing").text() == attempt.standing.name
+    expect texts(shown.at("contradictions")) == attempt.contradictions.map(one => "{one}")
+  }
 }

@@ -53,3 +53,13 @@ pub fn credit(status: Status, at: Int = 0, attempt: AttemptNumber = 1) -> Messag
 pub fn reversal(status: Status, at: Int = 0, attempt: AttemptNumber = 1) -> Message {
   said(:sending_bank, :reversal, status, at, attempt)
 }
+
+// A generated message. There are few attempts and times, so that messages often meet and tie.
+pub data Drawn { attempt: SmallNumber, step: Step, event: Event, at: Minutes }
+
+pub type SmallNumber = Int where 1 <= it <= 3
+pub type Minutes = Int where 0 <= it <= 200
+
+pub fn Drawn.message(self) -> Message {
+  Message { attempt: @attempt, step: @step, event: @event, at: minute(@at) }
+}

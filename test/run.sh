@@ -22,3 +22,11 @@ code=0
 test "$code" = 2
 test ! -s out
 grep -q 'missing.csv: no such file or folder' err
+
+# Advice that couldn't all be written mustn't pass for a finished run.
+if [ -w /dev/full ]; then
+  code=0
+  "$PROGRAM" table.csv messages.csv > /dev/full 2> err || code=$?
+  test "$code" = 3
+  grep -q 'the output is incomplete' err
+fi
