@@ -146,11 +146,38 @@ pub spec fn Attempt.is_refundable(self, policy: Policy) -> Bool {
     and not @reversal.has_begun()
 }
 
+pub spec fn Attempt.is_stuck(self, policy: Policy) -> Bool {
+  not @is_contradicted(policy)
+    and @knows(policy, :debit, :succeeded)
+    and @knows(policy, :credit, :failed)
+    and @knows(policy, :reversal, :failed)
+}
+
+pub spec fn Attempt.is_answered(self, policy: Policy, step: Step) -> Bool {
+  @knows(policy, step, :succeeded) or @knows(policy, step, :failed)
+}
+
+// Whether this is the step whose answer the attempt needs next.
+pub spec fn Attempt.awaits(self, policy: Policy, step: Step) -> Bool {
+  is_debited = @knows(policy, :debit, :succeeded)
+  is_refunded = @knows(policy, :reversal, :succeeded)
+  not @is_contradicted(policy) and not @is_answered(policy, step) and match step {
+    :debit => not is_refunded
+    :credit =>
+      is_debited or is_refunded or @knows(policy, :debit, :failed) and @credit.may_have_moved()
+    :reversal => is_debited and @is_answered(policy, :credit) and @reversal.has_begun()
+  }
+}
+
 pub fn Attempt.standing(self, policy: Policy) -> Standing {
   claim (result == :conflict) == @is_contradicted(policy)
   claim (result is :failed | :reversed) == @is_closed(policy)
   claim (result == :paid) == @is_paid(policy)
   claim (result == :reversal_due) == @is_refundable(policy)
+  claim (result == :reversal_failed) == @is_stuck(policy)
+  claim (result == :debit_unknown) == @awaits(policy, :debit)
+  claim (result == :credit_unknown) == @awaits(policy, :credit)
+  claim (result == :reversal_unknown) == @awaits(policy, :reversal)
 
   findings = @findings(policy)
   if Contradiction.all.any(contradiction => findings.shows(contradiction)) { return :conflict }

@@ -40,6 +40,9 @@ pub fn Evidence.record(edit self, event: Event, at: Moment) {
 
   claim @was_requested == (old @was_requested or event == :requested)
 
+  // No later message can restart the clock.
+  claim @first_heard == min(old @first_heard else at, at)
+
   @first_heard = min(@first_heard else at, at)
   match event {
     :reported(from, status) => @reports[Int(from)][Int(status)] = true

@@ -1,11 +1,11 @@
 // One payment: all of its attempts together, and what to do about it next.
-part proofs/order
+part proofs/deadlines, proofs/order
 
 import ./attempts { Attempt, Contradiction, Findings, Standing }
 import ./evidence { Evidence }
 import ./messages { AttemptNumber, Message, Step }
 import ./policy { Policy }
-import ./schedule { FollowUp, follow_up }
+import ./schedule { FollowUp, follow_up, is_late, is_overdue, starts_clock }
 
 pub type Payment { attempts: Map<AttemptNumber, Attempt> = Map() }
 
@@ -116,6 +116,13 @@ pub fn Payment.assess(self, policy: Policy, now: Moment) -> Assessment {
   claim if result.action == :wait {
     result.follow_up is some(next)
       and now < next.due_at() <= now + policy.for_step(next.step).escalate_after
+  }
+
+  // A step that's still unknown at its deadline goes to a person, and so does a failed reversal.
+  claim if any _, attempt in @attempts {
+    is_overdue(attempt, policy, now) or attempt.is_stuck(policy)
+  } {
+    result.action == :escalate
   }
 
   attempts = @summaries(policy, now)
@@ -235,6 +242,8 @@ fn summarize(
   claim if result.follow_up is some(next) {
     next.due_at() <= now + policy.for_step(next.step).escalate_after
   }
+
+  claim if is_overdue(attempt, policy, now) { result.action(now) == :escalate }
 
   findings = attempt.findings(policy)
   var standing = attempt.standing(policy), contradictions = findings.contradictions()

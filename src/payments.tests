@@ -1,4 +1,4 @@
-import ./samples { credit, debit, logged, minute, reversal, said, sample_policy }
+import ./samples { Drawn, Minutes, credit, debit, logged, minute, reversal, said, sample_policy }
 
 fn assessed(messages: [Message], now: Int) -> Assessment {
   var payment = Payment.new()
@@ -103,4 +103,40 @@ test "a failed reversal doesn't let an attempt lead that was due later than anot
     == (:debit_unknown, :escalate, 2)
   expect verdict(overdue(1, started: 20) + not_returned(2) + overdue(3, started: 10), now: 900)
     == (:debit_unknown, :escalate, 3)
+}
+
+// Does what's advised and records it, while nobody ever answers. Returns the minute at which a
+// person is called or nothing is left to do, or none if that isn't so by the minute `until`.
+fn follow_advice(messages: [Message], from: Int, until: Int) -> Int? {
+  var payment = Payment.of(messages), now = from
+  for _ in 0..1000 {
+    if now > until { return none }
+    advice = payment.assess(sample_policy(), minute(now))
+    match (advice.action, advice.follow_up) {
+      (:escalate | :done | :retry, _) => return now
+      (:reverse, _) => payment.record(logged(:reversal, :requested, now, advice.attempt))
+      (:inquire, some(next)) => payment.record(logged(next.step, :inquired, now, advice.attempt))
+      (:wait, some(next)) => now = next.due_at().seconds() / 60
+      (:wait | :inquire, none) => panic("there's no follow-up")
+    }
+  }
+
+  panic("the advice repeats, although it was followed")
+}
+
+test "a step with no believable start reaches a person, if its inquiries are recorded" {
+  missing = [debit(:failed, attempt: 2)]
+  far_future = [debit(:pending, at: 50_000_000)]
+  expect follow_advice(each([], missing, far_future), from: 9, until: 900) == 69
+}
+
+test "a reversal that's owed and never answered reaches a person" {
+  expect follow_advice([debit(:succeeded), credit(:failed)], from: 500, until: 900) == 680
+}
+
+test "following the advice ends any payment, or brings it to a person, in the table's time" (
+  drawn: List<Drawn>,
+  from: Minutes,
+) {
+  expect follow_advice(drawn.map(one => one.message()), from, until: from + 180) is not none
 }

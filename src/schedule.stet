@@ -12,11 +12,34 @@ pub data FollowUp {
 
 pub fn FollowUp.due_at(self) -> Moment { @inquire_at else @escalate_at }
 
+// Whether a message about one step starts the clock of another.
+pub spec fn starts_clock(about: Step, step: Step) -> Bool { step != :reversal or about == step }
+
+// Whether the table's time for this step is up by a given moment, counting from the messages alone.
+pub spec fn is_late(attempt: Attempt, step: Step, policy: Policy, moment: Moment) -> Bool {
+  any about: Step {
+    starts_clock(about, step)
+      and attempt.evidence(about).first_heard is some(heard)
+      and heard + policy.for_step(step).escalate_after <= moment
+  }
+}
+
+pub spec fn is_overdue(attempt: Attempt, policy: Policy, moment: Moment) -> Bool {
+  any step: Step {
+    attempt.awaits(policy, step) and is_late(attempt, step, policy, moment)
+  }
+}
+
 pub fn follow_up(attempt: Attempt, step: Step, policy: Policy, now: Moment) -> FollowUp {
   claim result.step == step and result.ask == policy.for_step(step).authorities
 
   // However a message is dated, the escalation is never further off than the table allows.
   claim result.due_at() <= result.escalate_at <= now + policy.for_step(step).escalate_after
+
+  // Nor can it move on from one run to the next, past a deadline that the messages have set.
+  claim every moment: Moment {
+    if is_late(attempt, step, policy, moment) { result.escalate_at <= moment }
+  }
 
   timing = policy.for_step(step)
   var inquire_at = now, escalate_at = now + timing.escalate_after

@@ -1,0 +1,88 @@
+// The proof that a step which stays unknown reaches a person, stated from the messages themselves.
+part of payments
+
+// Any one message sets a deadline, which no other message and no later run can put off. It may be
+// our own inquiry, which is how a step with no start gets one.
+pub proof fn silence_reaches_a_person(
+  messages: [Message],
+  message: Message,
+  step: Step,
+  policy: Policy,
+  now: Moment,
+) {
+  require Payment.of(messages).assess(policy, now) returns _
+  require messages.has(message), starts_clock(message.step, step)
+  require Payment.of(messages).attempt(message.attempt).awaits(policy, step)
+  require now >= message.at + policy.for_step(step).escalate_after
+  claim Payment.of(messages).assess(policy, now).action == :escalate
+
+  spec payment = Payment.of(messages)
+  spec attempt = payment.attempt(message.attempt)
+  clock_has_started(messages, message)
+  prove payment.attempts.get(message.attempt) == attempt
+  prove is_late(attempt, step, policy, now)
+  prove is_overdue(attempt, policy, now)
+}
+
+// This doesn't depend on which step is chased. Once all of the table's times have passed since an
+// attempt's last message, it has ended, it's owed a reversal, or a person has the payment.
+pub proof fn no_attempt_is_forgotten(
+  messages: [Message],
+  number: AttemptNumber,
+  policy: Policy,
+  now: Moment,
+) {
+  require Payment.of(messages).assess(policy, now) returns _
+  require any message in messages { message.attempt == number }
+  require every message in messages {
+    every step: Step {
+      message.attempt != number or now >= message.at + policy.for_step(step).escalate_after
+    }
+  }
+
+  spec attempt = Payment.of(messages).attempt(number)
+  claim attempt.is_paid(policy)
+    or attempt.is_closed(policy)
+    or attempt.is_refundable(policy)
+    or Payment.of(messages).assess(policy, now).action == :escalate
+
+  reversal_begins_with_a_message(messages, number)
+  spec step: Step = if attempt.awaits(policy, :debit) {
+    :debit
+  } else if attempt.awaits(policy, :credit) {
+    :credit
+  } else {
+    :reversal
+  }
+
+  if attempt.awaits(policy, step) {
+    at = messages.find_where(one => one.attempt == number and starts_clock(one.step, step)) else 0
+    silence_reaches_a_person(messages, messages[at], step, policy, now)
+  } else if not attempt.is_paid(policy)
+      and not attempt.is_closed(policy)
+      and not attempt.is_refundable(policy) {
+    prove attempt.standing(policy) is :conflict | :reversal_failed
+    prove Payment.of(messages).attempts.get(number) == attempt
+  }
+}
+
+proof fn reversal_begins_with_a_message(messages: [Message], number: AttemptNumber) {
+  claim if replayed(none, number, messages) is some(attempt) and attempt.reversal.has_begun() {
+    any message in messages { message.attempt == number and message.step == :reversal }
+  }
+
+  if not messages.is_empty() {
+    reversal_begins_with_a_message(messages[..messages.size - 1], number)
+  }
+}
+
+proof fn clock_has_started(messages: [Message], message: Message) {
+  require messages.has(message)
+  claim replayed(none, message.attempt, messages) is some(attempt)
+    and attempt.evidence(message.step).first_heard is some(heard)
+    and heard <= message.at
+
+  if messages[messages.size - 1] != message {
+    clock_has_started(messages[..messages.size - 1], message)
+  }
+}
