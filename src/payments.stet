@@ -119,10 +119,21 @@ pub fn Payment.assess(self, policy: Policy, now: Moment) -> Assessment {
   }
 
   // A step that's still unknown at its deadline goes to a person, and so does a failed reversal.
-  claim if any _, attempt in @attempts {
-    is_overdue(attempt, policy, now) or attempt.is_stuck(policy)
-  } {
-    result.action == :escalate
+  claim if @needs_person(policy, now) { result.action == :escalate }
+
+  // A reversal that's owed is advised, unless a person has the payment.
+  claim if any _, attempt in @attempts { attempt.is_refundable(policy) } {
+    result.action is :reverse | :escalate
+  }
+
+  // That's no way out of advising: nothing else is escalated. Time stops in the year 20237, where
+  // every deadline has passed.
+  claim if result.action == :escalate and now < now + 1us { @needs_person(policy, now) }
+
+  claim if not @has_gap()
+      and not @needs_person(policy, now)
+      and every _, attempt in @attempts { attempt.is_paid(policy) or attempt.is_closed(policy) } {
+    result.action is :done | :retry
   }
 
   attempts = @summaries(policy, now)
@@ -151,6 +162,12 @@ pub fn Payment.assess(self, policy: Policy, now: Moment) -> Assessment {
     attempt: if action == :retry { @first_unused() } else { lead.number },
     follow_up: lead.follow_up,
     attempts,
+  }
+}
+
+spec fn Payment.needs_person(self, policy: Policy, now: Moment) -> Bool {
+  @is_paid_twice(policy) or any _, attempt in @attempts {
+    attempt.is_contradicted(policy) or attempt.is_stuck(policy) or is_overdue(attempt, policy, now)
   }
 }
 
@@ -244,6 +261,9 @@ fn summarize(
   }
 
   claim if is_overdue(attempt, policy, now) { result.action(now) == :escalate }
+  claim if result.follow_up is some(next) and next.escalate_at <= now < now + 1us {
+    is_overdue(attempt, policy, now)
+  }
 
   findings = attempt.findings(policy)
   var standing = attempt.standing(policy), contradictions = findings.contradictions()

@@ -41,6 +41,9 @@ pub fn follow_up(attempt: Attempt, step: Step, policy: Policy, now: Moment) -> F
     if is_late(attempt, step, policy, moment) { result.escalate_at <= moment }
   }
 
+  // It isn't due before the table says, either.
+  claim if result.escalate_at <= now < now + 1us { is_late(attempt, step, policy, now) }
+
   timing = policy.for_step(step)
   var inquire_at = now, escalate_at = now + timing.escalate_after
 
