@@ -118,6 +118,18 @@ pub fn Payment.assess(self, policy: Policy, now: Moment) -> Assessment {
       and now < next.due_at() <= now + policy.for_step(next.step).escalate_after
   }
 
+  // Nor does a wait run past the deadline of any attempt, whichever one it's for.
+  claim if result.action == :wait and result.follow_up is some(next) {
+    every _, attempt in @attempts { not is_overdue(attempt, policy, next.due_at() - 1us) }
+  }
+
+  // The follow-up asks the authorities on the step that the named attempt is waiting for.
+  claim if result.action is :wait | :inquire {
+    result.follow_up is some(next)
+      and @attempt(result.attempt).awaits(policy, next.step)
+      and next.ask == policy.for_step(next.step).authorities
+  }
+
   // A step that's still unknown at its deadline goes to a person, and so does a failed reversal.
   claim if @needs_person(policy, now) { result.action == :escalate }
 
@@ -148,6 +160,19 @@ pub fn Payment.assess(self, policy: Policy, now: Moment) -> Assessment {
   }
 
   prove lead == summarize(lead.number, @attempt(lead.number), @is_paid_twice(policy), policy, now)
+
+  // No attempt ranks above the lead. Saying so keeps the proof quick.
+  prove every number, attempt in @attempts {
+    summary = summarize(number, attempt, @is_paid_twice(policy), policy, now)
+    summary.action(now).urgency <= action.urgency
+      and (summary.standing != :conflict or lead.standing == :conflict)
+      and not summary.is_more_pressing(lead, now)
+  }
+
+  // And so does this, which follows from it.
+  prove if action is :done | :retry {
+    every _, attempt in @attempts { attempt.standing(policy) is :paid | :failed | :reversed }
+  }
 
   // The first missing attempt is unknown, so a payment with a gap is never finished.
   prove if @has_gap() { action is not :retry | :done } by {
@@ -261,6 +286,12 @@ fn summarize(
   }
 
   claim if is_overdue(attempt, policy, now) { result.action(now) == :escalate }
+  claim every moment: Moment {
+    if is_overdue(attempt, policy, moment) {
+      result.standing == :conflict or result.follow_up is some(next) and next.due_at() <= moment
+    }
+  }
+
   claim if result.follow_up is some(next) and next.escalate_at <= now < now + 1us {
     is_overdue(attempt, policy, now)
   }
