@@ -70,6 +70,10 @@ spec fn replayed(attempt: Attempt?, number: AttemptNumber, messages: [Message]) 
 }
 
 pub fn Payment.assess(self, policy: Policy, now: Moment) -> Assessment {
+  // Every payment gets an answer, so none slips past the claims below by ending the call.
+  claim never panics
+  claim terminates
+
   // A retry needs every earlier attempt to be known to have failed, or to have been reversed.
   claim if result.action == :retry {
     result.attempt >= 2 and every number in 1..result.attempt { @attempt(number).is_closed(policy) }
@@ -205,7 +209,15 @@ fn Payment.first_unused(self) -> AttemptNumber {
   claim not @attempts.has(result) and every number in 1..result { @attempts.has(number) }
 
   var number: AttemptNumber = 1
-  while @attempts.has(number) { number += 1 }
+  while @attempts.has(number) {
+    invariant every used in 1..number { @attempts.has(used) }
+    decreases @attempts.size + 1 - number
+
+    // The numbers up to this one are all keys, so there can't be more of them than attempts.
+    proof pigeonhole(range_list(1, number + 1), used => used, @attempts.keys())
+    number += 1
+  }
+
   number
 }
 
