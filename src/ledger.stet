@@ -23,11 +23,18 @@ pub fn Ledger.record(edit self, id: PaymentId, message: Message) {
     }
   }
 
+  // A payment that has been heard of stays on the list.
+  claim every other: PaymentId { @has(other) == (other == id or (old self).has(other)) }
+
   @payments.get_or_insert(id, Payment.new()).record(message)
 }
 
 // Lists the payments that have a message, sorted so that the order of arrival doesn't show.
-pub fn Ledger.ids(self) -> List<PaymentId> { @payments.keys().sorted() }
+pub fn Ledger.ids(self) -> List<PaymentId> {
+  claim every id: PaymentId { result.has(id) == @has(id) }
+
+  @payments.keys().sorted()
+}
 
 // A payment with no messages is unknown, as any silent payment is.
 pub fn Ledger.assess(self, id: PaymentId, policy: Policy, now: Moment) -> Assessment {
@@ -40,3 +47,5 @@ pub fn Ledger.assess(self, id: PaymentId, policy: Policy, now: Moment) -> Assess
 }
 
 pub spec fn Ledger.payment(self, id: PaymentId) -> Payment { @payments.get(id) else Payment.new() }
+
+pub spec fn Ledger.has(self, id: PaymentId) -> Bool { @payments.has(id) }
