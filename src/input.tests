@@ -27,6 +27,23 @@ test "a table needs one row for each step" {
     == `line 3: step is "debit", but should be a step that has no row yet`
 }
 
+test "a step with no row doesn't borrow another's authorities" {
+  step = each(Step.all)
+  rows = table_text.lines().filter(line => not line.starts_with(step.name))
+  expect policy_error(rows.join("\n")) == "there's no row for the {step}"
+}
+
+// Dropping it would turn that participant's reports into hearsay, and so hide a conflict.
+test "one misspelled authority among several refuses the table" {
+  expect policy_error(table_text.replace("sending_bank settlement", "sending_bank setlement"))
+    .starts_with("line 2: authorities is")
+}
+
+test "an authority that's named twice is asked once" {
+  expect read_policy(table_text.replace("sending_bank,", "sending_bank sending_bank,"))
+    == sample_policy()
+}
+
 test "a table's authorities and times are checked" {
   expect policy_error(table_text.replace("sending_bank,", each(",", "bank,", "us,")))
     .starts_with("line 4: authorities is")
@@ -55,6 +72,9 @@ test "a bad cell refuses the file, and is named" {
   (column, was, bad) = each(
     ("payment", "P1", ""),
     ("payment", "P1", "P1\u{a0}"),
+    ("payment", "P1", "P 1"),
+    ("payment", "P1", "P\u{1b}1"),
+    ("payment", "P1", "\"P\n1\""),
     ("attempt", ",1,", ",0,"),
     ("attempt", ",1,", ",99999999999999999999,"),
     ("from", "network", "npci"),
@@ -71,6 +91,24 @@ test "a file needs its header, and whole rows" {
   expect messages_error(each("", "P1,1,network,debit,failed,2027-01-07T10:00:00Z\n"))
     == "the header has no column called payment"
   expect messages_error(header + "P1,1,network").starts_with("line 2: ")
+}
+
+test "a header needs every column" {
+  column = each("payment", "attempt", "from", "step", "status", "at")
+  renamed = header.trim().split(',').map(name => if name == column { "note" } else { name })
+  expect messages_error(renamed.join(",")) == "the header has no column called {column}"
+}
+
+// A reader that carried on past any of these would lose the report that the payee was credited.
+test "a report can't be swallowed by a second column, a lost line end or an open quote" {
+  failed = "P1,1,sending_bank,debit,failed,2027-01-07T10:00:00Z"
+  credited = "P1,1,settlement,credit,succeeded,2027-01-07T10:00:00Z"
+  expect messages_error("{header.trim()}, status\n{failed},succeeded\n")
+    == "line 1: two columns have the same name"
+  expect messages_error("{header}{failed},{credited}\n")
+    == "line 2: a row has a different number of cells than the header"
+  expect messages_error("{header.trim()},note\n{failed},\"late\n{credited},\n")
+    == "line 2: a quote isn't closed"
 }
 
 test "damaged text is read or refused, without a panic" (position: u16, byte: u8?) {

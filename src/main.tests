@@ -18,7 +18,12 @@ fn with_tool(scene: fn()) {
 }
 
 test "the example, however its files are ordered or repeated" with scenarios {
-  files = each("messages settlement", "settlement messages", "messages settlement messages")
+  files = each(
+    "messages settlement",
+    "settlement messages",
+    "messages settlement messages",
+    "messages messages messages settlement",
+  )
   expected = """
     P1 paid done: attempt 1 reached the payee
     P2 credit_unknown inquire: credit of attempt 1, ask receiving_bank and settlement at 2027-01-07T10:02:30.000Z, escalate at 2027-01-07T12:01:00.000Z
