@@ -9,6 +9,12 @@
   escalated for good, and the person's ruling is kept outside this library.
 - **Should amounts be compared?** The spec speaks only of steps, so messages carry no amount, and a
   partial credit or reversal can't be expressed.
+- **Should a reversal's clock wait until the reversal begins?** Today an earlier inquiry or `not_found`
+  starts it, so a reversal that's requested a day after one can be escalated at once. That calls a
+  person early and never late, so it's kept.
+- **Should an owed reversal be advised while another attempt is escalated?** Today the payment has one
+  action, so the person has to find the `reversal_due` attempt in the JSON. Behind a conflict, which
+  never closes, that reversal is never advised.
 
 ## Rules that must always hold
 1. Silence is never failure. A timeout, a "not found" or the passing of time settles nothing.
@@ -31,7 +37,8 @@
   anyone called it succeeded, pending or timed out. Then an authority has to answer first.
 - A reversal has begun once it's requested, or anyone reports anything but `not_found` about it. A
   paid attempt stays open until such a reversal is known to have failed.
-- A reversal that's due stays `reverse` until it has begun. Its deadline doesn't run before then.
+- A reversal that's due stays `reverse` until it has begun, and isn't escalated before then. Its clock
+  starts at the earliest message about it, even an inquiry or a `not_found` from before it began.
 - An escalation for silence ends when the answer arrives. No inquiries are planned meanwhile.
 - If the attempt numbers have a gap, the first missing attempt is listed as unknown.
 - With several attempts, the most urgent speaks for the payment: a conflict, then `escalate`,

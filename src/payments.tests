@@ -37,6 +37,13 @@ test "a reversal is advised once, and a retry when it has succeeded" {
   expect verdict(stuck + [reversal(:succeeded)]) == (:reversed, :retry, 2)
 }
 
+test "a reversal is advised until it has begun, but its clock runs from the first word about it" {
+  asked = [debit(:succeeded), credit(:failed), reversal(:not_found, at: 10)]
+  expect verdict(asked, now: 900) == (:reversal_due, :reverse, 1)
+  expect verdict(asked + [logged(:reversal, :requested, at: 900)], now: 900)
+    == (:reversal_unknown, :escalate, 1)
+}
+
 test "sending the retry uses it up" {
   retried = [debit(:failed), logged(:debit, :requested, attempt: 2)]
   expect verdict([debit(:failed)]) == (:failed, :retry, 2)
