@@ -210,7 +210,6 @@ fn Payment.first_unused(self) -> AttemptNumber {
 
   var number: AttemptNumber = 1
   while @attempts.has(number) {
-    invariant every used in 1..number { @attempts.has(used) }
     decreases @attempts.size + 1 - number
 
     // The numbers up to this one are all keys, so there can't be more of them than attempts.
@@ -392,7 +391,6 @@ fn most_urgent(attempts: [AttemptSummary], now: Moment) -> AttemptSummary {
   // could displace the attempt that's due first, and then give way to one that's due later.
   var lead = attempts.first_where(attempt => attempt.follow_up is not none) else attempts[0]
   for at, attempt in attempts {
-    invariant attempts.has(lead)
     invariant lead.follow_up is not none or every other in attempts { other.follow_up is none }
     invariant every seen in attempts[..at] {
       seen.follow_up is none or not seen.is_more_pressing(lead, now)

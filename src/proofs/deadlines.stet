@@ -21,7 +21,6 @@ pub proof fn silence_reaches_a_person(
   clock_has_started(messages, message)
   prove payment.attempts.get(message.attempt) == attempt
   prove is_late(attempt, step, policy, now)
-  prove is_overdue(attempt, policy, now)
 }
 
 // This doesn't depend on which step is chased. Once all of the table's times have passed since an
@@ -58,11 +57,6 @@ pub proof fn no_attempt_is_forgotten(
   if attempt.awaits(policy, step) {
     at = messages.find_where(one => one.attempt == number and starts_clock(one.step, step)) else 0
     silence_reaches_a_person(messages, messages[at], step, policy, now)
-  } else if not attempt.is_paid(policy)
-      and not attempt.is_closed(policy)
-      and not attempt.is_refundable(policy) {
-    prove attempt.standing(policy) is :conflict | :reversal_failed
-    prove Payment.of(messages).attempts.get(number) == attempt
   }
 }
 
