@@ -93,13 +93,39 @@ These hold for any table and any messages, for each call of the library that ret
   failed, and whose reversal nobody has requested or reported as tried.
 - A payment is `done` only if an attempt is known to be paid, and every other attempt that has a
   message has ended too.
-- A `wait` ends in the future, and no further off than the step's `escalate_after`.
+- A payment is `done` whenever one attempt is paid and the rest have ended, with no gap in the numbers.
+- A reversal that's owed is advised, unless the payment is escalated. A failed one is escalated.
+- If the step that an attempt is waiting for stays unknown, the payment is escalated `escalate_after`
+  from the step's start. No other message and no later run puts that off.
+- Once every `escalate_after` has passed since an attempt's last message, the attempt is paid, has
+  ended or is owed a reversal, or else the payment is escalated.
+- Nothing is escalated but a conflict, a failed reversal or a step that's past its deadline. That holds
+  until the year 20237, where Stet's times stop.
+- A `wait` ends in the future, no further off than the step's `escalate_after`, and no later than any
+  attempt's deadline.
+- A `wait` or an `inquire` names an attempt, the step that it's waiting for, and that step's authorities.
+- The ledger lists every payment that has a message, and no other.
+
+`Payment.assess` is also proved to end and never to panic, unless memory runs out.
+
+The proofs stop at the `Message` and `Policy` values that go in, and the `Assessment` that comes out.
+A deadline needs a message to count from. So an attempt that's missing from the numbers has none, and
+one whose messages are all dated in the future has a late one, until you record the inquiry that's
+advised. Likewise, a reversal that's owed is advised until it has begun, and isn't itself escalated.
 
 ## What's only tested
 
-- The exact times of inquiries and escalations, which step is chased, that a due reversal is advised,
-  and which attempt speaks for the payment. These are compared with a slow model.
-- Which contradictions are named, and that a report resent with a later time changes nothing.
-- Reading CSV, the order of the output, the text, the JSON and the exit codes.
+- When an inquiry is due, each attempt's findings and contradictions, and which attempt speaks for the
+  payment. These are compared with a slow model that gives one exact answer, on generated messages
+  and on every three attempts from a list that has each standing. It's proved that the ranking picks
+  one of the most urgent and none that's due later than another of those, but not how it breaks other
+  ties, or that an escalation names the attempt that it picked.
+- That a caller who follows the advice and records it is brought to a person or to an end, in the
+  table's time, even if an attempt is missing or a message is dated in the future.
+- That a report resent with a later time changes nothing.
+- The text and the JSON. They're given in full for payments with several attempts. On generated
+  messages, the JSON has to show the decision, every contradiction and every report.
+- Reading CSV, the order of the output and the exit codes. On generated files, however the rows are
+  split, reordered or repeated, the command has to print what the library decides.
 - Size. The command holds all payments in memory. Four million messages about a million payments took
   about 2 s and 660 MB.
