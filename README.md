@@ -118,8 +118,8 @@ advised. Likewise, a reversal that's owed is advised until it has begun, and isn
 - When an inquiry is due, each attempt's findings and contradictions, and which attempt speaks for the
   payment. These are compared with a slow model that gives one exact answer, on generated messages
   and on every three attempts from a list that has each standing. It's proved that the ranking picks
-  one of the most urgent and none that's due later than another of those, but not how it breaks other
-  ties, or that an escalation names the attempt that it picked.
+  one of the most urgent, and that none of those is due sooner. How it breaks other ties, and that an
+  escalation names the attempt that it picked, are only tested.
 - That a caller who follows the advice and records it is brought to a person or to an end, in the
   table's time, even if an attempt is missing or a message is dated in the future.
 - That a report resent with a later time changes nothing.

@@ -7,7 +7,11 @@ pub type PaymentId = Text where not it.is_empty()
 
 pub type Ledger { payments: Map<PaymentId, Payment> = Map() }
 
-pub fn Ledger.new() -> Ledger { Ledger {} }
+pub fn Ledger.new() -> Ledger {
+  claim every id: PaymentId { not result.has(id) }
+
+  Ledger {}
+}
 
 // Messages may come in any order, and any number of times.
 pub fn Ledger.record(edit self, id: PaymentId, message: Message) {
