@@ -71,6 +71,19 @@ test "a late report that a failed attempt was credited goes to a person" {
     == [[:credited_without_debit, :paid_twice], [:paid_twice]]
 }
 
+test "a late report that a reversed attempt was credited shows the refund and the second payment" {
+  messages = [
+    debit(:succeeded),
+    credit(:failed),
+    reversal(:succeeded),
+    debit(:succeeded, attempt: 2),
+    credit(:succeeded, attempt: 2),
+    said(:settlement, :credit, :succeeded, at: 900),
+  ]
+  expect assessed(messages, 900).attempts.map(attempt => attempt.contradictions)
+    == [[:credit_disputed, :credited_and_reversed, :paid_twice], [:paid_twice]]
+}
+
 test "two attempts that both paid go to a person" {
   messages = [credit(:succeeded), debit(:failed, attempt: 2), credit(:succeeded, attempt: 3)]
   expect verdict(messages) == (:conflict, :escalate, 3)
