@@ -66,6 +66,13 @@ pub proof fn conflict_stays(attempt: Attempt, message: Message, policy: Policy) 
   claim attempt.after(message).is_contradicted(policy)
 }
 
+// Nor does one contradiction hide another, so one more report never tells a person less.
+pub proof fn contradictions_stay(attempt: Attempt, message: Message, policy: Policy) {
+  claim every contradiction in attempt.findings(policy).contradictions() {
+    attempt.after(message).findings(policy).contradictions().has(contradiction)
+  }
+}
+
 // Only an authority's definite answer changes what's known. Silence and hearsay never do.
 pub proof fn only_answers_count(attempt: Attempt, message: Message, policy: Policy) {
   claim attempt.after(message).findings(policy) == attempt.findings(policy)
