@@ -32,6 +32,9 @@
   disagrees later, that's a conflict.
 - An authority that changes its own answer is in conflict with itself, whatever the times say. That
   includes a reversal that failed and is later reported as succeeded.
+- Both answers of a disputed step count towards other contradictions, so a disputed credit is also
+  listed against a refund or another attempt's credit. A contradiction says what was reported, and
+  not which report is true.
 - A report from anyone else is hearsay. It's shown in the JSON, and is never a contradiction.
 - A failed debit ends an attempt without a report on the credit, unless the credit was requested or
   anyone called it succeeded, pending or timed out. Then an authority has to answer first.

@@ -89,7 +89,7 @@ pub fn Attempt.findings(self, policy: Policy) -> Findings {
 }
 
 pub fn Attempt.is_credited(self, policy: Policy) -> Bool {
-  @credit.finding(policy.credit.authorities) == :succeeded
+  @credit.finding(policy.credit.authorities).says_succeeded()
 }
 
 pub fn Findings.shows(self, contradiction: Contradiction) -> Bool {
@@ -97,9 +97,9 @@ pub fn Findings.shows(self, contradiction: Contradiction) -> Bool {
     :debit_disputed => @debit == :disputed
     :credit_disputed => @credit == :disputed
     :reversal_disputed => @reversal == :disputed
-    :credited_without_debit => @credit == :succeeded and @debit == :failed
-    :reversed_without_debit => @reversal == :succeeded and @debit == :failed
-    :credited_and_reversed => @credit == :succeeded and @reversal == :succeeded
+    :credited_without_debit => @credit.says_succeeded() and @debit.says_failed()
+    :reversed_without_debit => @reversal.says_succeeded() and @debit.says_failed()
+    :credited_and_reversed => @credit.says_succeeded() and @reversal.says_succeeded()
     :paid_twice => false  // It takes two attempts, so only the whole payment can show it.
   }
 }

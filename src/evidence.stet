@@ -7,6 +7,11 @@ import ./messages { Event, Participant, Status }
 // What the authorities on a step have established.
 pub type Finding = unknown | succeeded | failed | disputed
 
+// A disputed step has both answers, and either of them may be the true one.
+pub fn Finding.says_succeeded(self) -> Bool { self is :succeeded | :disputed }
+
+pub fn Finding.says_failed(self) -> Bool { self is :failed | :disputed }
+
 // The statuses that one participant has reported, indexed by Status.
 type Statuses = [Bool; 5]
 

@@ -94,11 +94,10 @@ fn Story.finding(self, step: Step) -> Finding {
   if @knows(step, :succeeded) { :disputed } else { :failed }
 }
 
-// A step that's disputed is named as that, and isn't also set against the other steps.
 fn Story.contradictions(self, is_paid_twice: Bool) -> List<Contradiction> {
-  credited = @finding(:credit) == :succeeded
-  refunded = @finding(:reversal) == :succeeded
-  not_debited = @finding(:debit) == :failed
+  credited = @knows(:credit, :succeeded)
+  refunded = @knows(:reversal, :succeeded)
+  not_debited = @knows(:debit, :failed)
   var found = List<Contradiction>()
   if @finding(:debit) == :disputed { found.push(:debit_disputed) }
   if @finding(:credit) == :disputed { found.push(:credit_disputed) }
@@ -196,8 +195,7 @@ fn expect_agreement(messages: [Message], policy: Policy, now: Moment) {
     stories.push((number, story))
   }
 
-  // A credit that's disputed is a conflict already, and doesn't count as a second payment.
-  is_paid_twice = stories.count(((_, story)) => story.finding(:credit) == :succeeded) > 1
+  is_paid_twice = stories.count(((_, story)) => story.knows(:credit, :succeeded)) > 1
   verdicts = stories.map(((number, story)) => story.verdict(number, is_paid_twice, now))
 
   assessment = assessed(messages, policy, now)

@@ -72,6 +72,10 @@ test "the text lists every contradiction of every attempt" {
       attempt 5: the debit is reported as both succeeded and failed
       attempt 5: the credit is reported as both succeeded and failed
       attempt 5: the reversal is reported as both succeeded and failed
+      attempt 5: the payee was credited, but the debit failed
+      attempt 5: the payer was refunded, but the debit failed
+      attempt 5: the payee was credited, and the payer was refunded too
+      attempt 5: the payee was credited by more than one attempt
     """
   expect as_text("P", assessed(messages, now: 0)) == "{expected}\n"
 }
