@@ -151,6 +151,19 @@ test "nothing is decided if any file is missing or damaged" with scenarios {
   })
 }
 
+test "a file that's cut short in P12's id doesn't let P1 be retried" with scenarios {
+  whole = "at,status,step,from,attempt,payment\n"
+    + "2027-01-07T10:00:00Z,timeout,debit,network,1,P1\n"
+    + "2027-01-07T10:00:00Z,failed,debit,sending_bank,1,P12\n"
+  with_tool(() => {
+    write_file("cut", whole.trim_suffix("2\n"))
+    expect run_command("table cut") == CommandResult {
+      exit_code: 2,
+      stderr: "payment-status: cut: line 3: the row has no line end, so its payment may be cut short\n",
+    }
+  })
+}
+
 test "the command line is checked" with scenarios {
   with_tool(() => {
     expect run_command(each("", "table", "table messages --now soon")).exit_code == 2
