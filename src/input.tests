@@ -119,3 +119,42 @@ test "damaged text is read or refused, without a panic" (position: u16, byte: u8
   _ = policy_error(damaged.utf8_lossy())
   _ = messages_error(damaged.utf8_lossy())
 }
+
+// Writes the same rows with the chosen column last, since that's the one in which a cut can hide.
+fn with_last_column(text: Str, column: Size, line_end: Str) -> Text {
+  var moved = ""
+  for line in text.lines() {
+    var cells = line.split(',').list()
+    cells.swap(column, cells.size - 1)
+    moved.add(cells.join(",") + line_end)
+  }
+
+  moved
+}
+
+test "messages that are cut anywhere are refused, or give only rows that were written" {
+  rows = "P12,12,sending_bank,debit,failed,2027-01-07T10:00:00.25+05:30\n"
+    + "P345,105,us,reversal,requested,2027-01-07T10:00:00Z\n"
+  written = read_messages(header + rows)
+  text = with_last_column(header + rows, each(0..6), each("\n", "\r\n"))
+  expect read_messages(text) == written
+  for size in 0..text.size {
+    entries = read_messages(text[..size]) catch _ { continue }
+    expect entries == written[..entries.size]
+  }
+}
+
+// A time that's cut, as 3h30m is to 3h, only brings an inquiry or an escalation forward.
+test "a table that's cut anywhere is refused, or loses no authority" {
+  whole = table_text.replace("sending_bank,3m,15m,3h", "sending_bank settlement,3m,15m,3h30m")
+  written = read_policy(whole)
+  text = with_last_column(whole, each(0..5), each("\n", "\r\n"))
+  expect read_policy(text) == written
+  for size in 0..text.size {
+    policy = read_policy(text[..size]) catch _ { continue }
+    for step in Step.all {
+      expect policy.for_step(step).authorities == written.for_step(step).authorities
+      expect policy.for_step(step).escalate_after <= written.for_step(step).escalate_after
+    }
+  }
+}
