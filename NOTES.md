@@ -52,4 +52,6 @@
   in the future, an inquiry is due at once, and recording that inquiry starts the clock.
 - An inquiry that's dated in the future holds back later inquiries, but never the escalation.
 - In a file, a payment's id is printable ASCII with no spaces, and its case matters. Spaces around a
-  cell and extra columns are ignored.
+  cell and extra columns are ignored, but no two columns may have the same name.
+- A file with no line end after its last row is refused if it stops in a `payment`, an `attempt`, the
+  `authorities` or a time zone such as `+05`, since that cell may have been cut short.

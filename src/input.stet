@@ -76,9 +76,29 @@ fn each_row(text: Str, columns: [Text], handle: fn(Row) fails InvalidInput) {
       fail InvalidInput { line: none, reason: "the header has no column called {column}" }
     }
 
-    while reader.next() { handle(Row { reader }) }
+    var last_line: Int? = none
+    while reader.next() {
+      handle(Row { reader })
+      last_line = reader.line
+    }
+
+    if last_line is some(line)
+        and reader.names.last() is some(column)
+        and may_be_cut_short(text, column) {
+      fail InvalidInput { line, reason: "{column} may be cut short, since the row has no line end" }
+    }
   } catch csv.ParseError(e) {
     fail InvalidInput { line: e.line, reason: "{e.kind.message()}" }
+  }
+}
+
+// Part of a file's last cell can pass for a whole one, as P1 can for P12, or +05 for +05:30.
+fn may_be_cut_short(text: Str, last_column: Str) -> Bool {
+  if text.ends_with("\n") { return false }
+  match last_column {
+    "payment" | "attempt" | "authorities" => true
+    "at" => text.last_bytes(3).bytes is ['+' | '-', _, _]
+    else => false
   }
 }
 

@@ -93,6 +93,12 @@ test "a file needs its header, and whole rows" {
   expect messages_error(header + "P1,1,network").starts_with("line 2: ")
 }
 
+test "the last row needs no line end if it ends in a whole time or an extra column" {
+  row = "P1,1,us,debit,requested,1970-01-01T{each("00:00:00Z", "05:30:00+05:30")}"
+  expect read_messages(each(header + row, "{header.trim()},note\n{row},sent"))
+    == [Entry { payment: "P1", message: logged(:debit, :requested) }]
+}
+
 test "a header needs every column" {
   column = each("payment", "attempt", "from", "step", "status", "at")
   renamed = header.trim().split(',').map(name => if name == column { "note" } else { name })

@@ -159,7 +159,7 @@ test "a file that's cut short in P12's id doesn't let P1 be retried" with scenar
     write_file("cut", whole.trim_suffix("2\n"))
     expect run_command("table cut") == CommandResult {
       exit_code: 2,
-      stderr: "payment-status: cut: line 3: the row has no line end, so its payment may be cut short\n",
+      stderr: "payment-status: cut: line 3: payment may be cut short, since the row has no line end\n",
     }
   })
 }
