@@ -1,0 +1,40 @@
+// These tests see only what another project would, after `stet add`.
+import payment_status { Ledger, Message, Policy, StepPolicy }
+
+const table_csv: [u8] = embed "../example/table.csv"
+const messages_csv: [u8] = embed "../example/messages.csv"
+
+test "a caller can build a table, record a message and act on the advice" {
+  timing = StepPolicy {
+    authorities: [:sending_bank],
+    inquire_after: 1m,
+    inquire_every: 5m,
+    escalate_after: 1h,
+  }
+  policy = Policy { debit: timing, credit: timing, reversal: timing }
+  now = Moment.epoch()
+  var ledger = Ledger.new()
+
+  ledger.record("P1", Message { attempt: 1, step: :debit, event: :requested, at: now })
+  waiting = ledger.assess("P1", policy, now)
+  expect waiting.action == :wait and waiting.follow_up.map(next => next.due_at()) == now + 1m
+
+  failed = Message { attempt: 1, step: :debit, event: :reported(:sending_bank, :failed), at: now }
+  ledger.record("P1", failed)
+  ended = ledger.assess("P1", policy, now)
+  expect ended.action == :retry and ended.attempt == 2
+  expect ended.attempts[0].evidence.debit.has_report(:sending_bank, :failed)
+}
+
+test "a caller can read the CSV and write the advice, as the command does" {
+  policy = payment_status.read_policy(table_csv.utf8_lossy())
+  var ledger = Ledger.new()
+  for entry in payment_status.read_messages(messages_csv.utf8_lossy()) {
+    ledger.record(entry.payment, entry.message)
+  }
+
+  assessment = ledger.assess("P4", policy, Moment.epoch())
+  expect payment_status.as_text("P4", assessment) == "P4 failed retry: attempt 2 may be sent\n"
+  expect payment_status.as_json("P4", assessment).starts_with(`{"payment":"P4","standing":"failed"`)
+  expect payment_status.read_policy("") fails payment_status.InvalidInput { .. }
+}
