@@ -54,15 +54,14 @@ message about it.
 
 ## The library
 
-It's every module in src/ but main.stet, and uses no files and no clock. From a module beside them:
+[payment_status.stet](payment_status.stet) lists what it offers. It uses no files and no clock. Add it
+to a Stet project with `stet add THIS_FOLDER ops/payment_status`, and then:
 
 ```stet
-import ./input
-import ./ledger { Ledger }
-import ./messages { Message }
+import ops/payment_status { Ledger, Message }
 
 pub fn next_attempt(table_csv: Str, now: Moment) -> Int? {
-  policy = input.read_policy(table_csv)
+  policy = payment_status.read_policy(table_csv)
   var ledger = Ledger.new()
   ledger.record("P1", Message { attempt: 1, step: :debit, event: :reported(:sending_bank, :failed), at: now })
 

@@ -11,6 +11,7 @@ test "a caller can build a table, record a message and act on the advice" {
     inquire_every: 5m,
     escalate_after: 1h,
   }
+
   policy = Policy { debit: timing, credit: timing, reversal: timing }
   now = Moment.epoch()
   var ledger = Ledger.new()

@@ -1,0 +1,56 @@
+// Combines late and conflicting reports about a payment into one standing and one next action.
+//
+// This is all that another project sees. Start with a `Ledger`.
+pub module
+
+import ./src/attempts
+import ./src/evidence
+import ./src/input
+import ./src/ledger
+import ./src/messages
+import ./src/output
+import ./src/payments
+import ./src/policy
+import ./src/schedule
+
+pub type Ledger = ledger.Ledger
+pub type PaymentId = ledger.PaymentId
+pub type Payment = payments.Payment
+
+// The table of authorities.
+pub type Policy = policy.Policy
+pub type StepPolicy = policy.StepPolicy
+pub type Authorities = policy.Authorities
+pub type Delay = policy.Delay
+
+// What's recorded.
+pub type Message = messages.Message
+pub type AttemptNumber = messages.AttemptNumber
+pub type Step = messages.Step
+pub type Event = messages.Event
+pub type Participant = messages.Participant
+pub type Status = messages.Status
+
+// What's advised, and the evidence for it.
+pub type Assessment = payments.Assessment
+pub type Action = payments.Action
+pub type Standing = attempts.Standing
+pub type FollowUp = schedule.FollowUp
+pub type AttemptSummary = payments.AttemptSummary
+pub type Contradiction = attempts.Contradiction
+pub type Findings = attempts.Findings
+pub type Finding = evidence.Finding
+pub type Attempt = attempts.Attempt
+pub type Evidence = evidence.Evidence
+
+// The command's formats.
+pub type Entry = input.Entry
+pub type InvalidInput = input.InvalidInput
+
+pub fn read_policy(text: Str) -> Policy fails InvalidInput { input.read_policy(text) }
+
+pub fn read_messages(text: Str) -> List<Entry> fails InvalidInput { input.read_messages(text) }
+
+pub fn as_text(id: Str, assessment: Assessment) -> Text { output.as_text(id, assessment) }
+
+pub fn as_json(id: Str, assessment: Assessment) -> Text { output.as_json(id, assessment) }
