@@ -117,6 +117,10 @@ pub fn Payment.assess(self, policy: Policy, now: Moment) -> Assessment {
 
   claim if result.action == :done { @attempt(result.attempt).is_paid(policy) }
 
+  // People act on the standing too, so it never calls a payment failed or paid any sooner.
+  claim (result.standing is :failed | :reversed) == (result.action == :retry)
+  claim (result.standing == :paid) == (result.action == :done)
+
   claim if result.action == :wait {
     result.follow_up is some(next)
       and now < next.due_at() <= now + policy.for_step(next.step).escalate_after
