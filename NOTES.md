@@ -10,11 +10,23 @@
 - **Should amounts be compared?** The spec speaks only of steps, so messages carry no amount, and a
   partial credit or reversal can't be expressed.
 - **Should a reversal's clock wait until the reversal begins?** Today an earlier inquiry or `not_found`
-  starts it, so a reversal that's requested a day after one can be escalated at once. That calls a
-  person early and never late, so it's kept.
-- **Should an owed reversal be advised while another attempt is escalated?** Today the payment has one
-  action, so the person has to find the `reversal_due` attempt in the JSON. Behind a conflict, which
-  never closes, that reversal is never advised.
+  starts it, so a reversal that's requested a day after one is escalated at once, and nobody is asked
+  about it. That calls a person early and never late, so it's kept.
+- **Should other attempts get advice while one is escalated?** Today the payment has one action, so
+  another attempt's owed reversal, inquiry or missed deadline shows only in the JSON. Behind a conflict
+  or a failed reversal, which never close, that's for good. The alternative is an action for each
+  attempt.
+- **Should advice that nobody follows reach a person?** Today an owed reversal stays `reverse`, and a
+  missing attempt stays `inquire`, for years if need be. The alternative is a deadline for each, counted
+  from the payment's last message.
+- **May a failed reversal be tried again?** Today a later success is a conflict for good, because
+  messages can't tell two tries apart. The alternative is to number reversals, as attempts are.
+- **Should a time in the future be refused?** Today an inquiry that's logged in Indian time but marked
+  `Z` holds back the next one by 5½ hours, so the step can reach a person with no further inquiry.
+  Refusing it would stop the whole run for one wrong clock.
+- **Should a file prove that it's whole?** Today rows are lost without warning if a file is cut between
+  two of them, or if two stray quotes in an extra column enclose them, since both are valid CSV. A lost
+  report of a credit can allow a retry. The alternative is a last line that counts the rows.
 
 ## Rules that must always hold
 1. Silence is never failure. A timeout, a "not found" or the passing of time settles nothing.

@@ -15,9 +15,12 @@ prints a line for each payment, sorted by id, and one for each contradiction. Th
     P5 conflict escalate: a person must look at attempt 1
       attempt 1: the credit is reported as both succeeded and failed
 
-`--json` prints a line of JSON for each payment, with each attempt and who said what. Without `--now`,
-the clock is used. The command keeps nothing between runs, so give it all of a payment's messages. It
-exits with 0 whatever it decides. If any file or row is bad, it decides nothing and exits with 2.
+`--json` prints a line of JSON for each payment, with each attempt and who said what. **Read it for any
+payment that's escalated,** since the text advises on one attempt, and another may be owed a refund.
+
+Without `--now`, the clock is used. The command keeps nothing between runs, so give it all of a
+payment's messages. It exits with 0 whatever it decides. If any file or row is bad, it decides nothing
+and exits with 2.
 
 **The table** ([example](example/table.csv)) has a row each for `debit`, `credit` and `reversal`.
 
@@ -80,20 +83,23 @@ These hold for any table and any messages, for each call of the library that ret
 - A step is settled only by a `succeeded` or `failed` from one of its authorities. A message counts
   only for its own payment, attempt and step.
 - A retry is allowed only if an authority says, of every earlier attempt, that the debit failed, or
-  that the credit failed and the reversal succeeded. It's never allowed if an authority has said that
-  any attempt credited the payee, and its number is one that no message has used.
+  that the credit failed and the reversal succeeded. It's never allowed if an authority on the credit
+  has said that any attempt paid the payee, and its number is one that no message has used.
 - A retry is allowed whenever every attempt has ended in one of those ways, with no gap in the numbers,
   no conflict, and no unanswered sign that a credit went out.
 - The same messages, recorded in a `Payment` in any order and with any repeats, give the same
   assessment. That whole files do too is only tested.
 - Conflicting authoritative reports are escalated, and so are two attempts that both paid. No later
-  message clears an attempt's conflicting reports.
+  message clears an attempt's conflicting reports, or takes a contradiction off its list.
+- Each of two attempts that both paid lists that contradiction, even if its credit is disputed.
+- A payment stands as `failed` or `reversed` only when a retry is allowed, and as `paid` only when it's
+  `done`.
 - A reversal is advised only for an attempt whose debit is known to have succeeded and credit to have
   failed, and whose reversal nobody has requested or reported as tried.
 - A payment is `done` only if an attempt is known to be paid, and every other attempt that has a
   message has ended too.
 - A payment is `done` whenever one attempt is paid and the rest have ended, with no gap in the numbers.
-- A reversal that's owed is advised, unless the payment is escalated. A failed one is escalated.
+- A reversal that's owed is advised, unless the payment is escalated. If it fails, that's escalated.
 - If the step that an attempt is waiting for stays unknown, the payment is escalated `escalate_after`
   from the step's start. No other message and no later run puts that off.
 - Once every `escalate_after` has passed since an attempt's last message, the attempt is paid, has
@@ -111,6 +117,8 @@ The proofs stop at the `Message` and `Policy` values that go in, and the `Assess
 A deadline needs a message to count from. So an attempt that's missing from the numbers has none, and
 one whose messages are all dated in the future has a late one, until you record the inquiry that's
 advised. Likewise, a reversal that's owed is advised until it has begun, and isn't itself escalated.
+An escalation is proved of the payment as a whole. If one attempt already has it escalated, nothing in
+the text changes when another passes its deadline.
 
 ## What's only tested
 
@@ -125,6 +133,7 @@ advised. Likewise, a reversal that's owed is advised until it has begun, and isn
 - The text and the JSON. They're given in full for payments with several attempts. On generated
   messages, the JSON has to show the decision, every contradiction and every report.
 - Reading CSV, the order of the output and the exit codes. On generated files, however the rows are
-  split, reordered or repeated, the command has to print what the library decides.
+  split, reordered or repeated, the command has to print what the library decides. A file that's cut
+  at any byte has to be refused, or give only messages that were written and lose no authority.
 - Size. The command holds all payments in memory. Four million messages about a million payments took
   about 2 s and 660 MB.
