@@ -164,6 +164,61 @@ test "a file that's cut short in P12's id doesn't let P1 be retried" with scenar
   })
 }
 
+const narrated_header = "payment,attempt,from,step,status,at,narration"
+
+fn run_on(lines: [Str]) -> CommandResult {
+  write_file("rows", lines.join("\n") + "\n")
+  run_command("table rows --now 2027-01-07T10:10:00Z")
+}
+
+fn line_break_in(file: Str, line: Int) -> CommandResult {
+  CommandResult {
+    exit_code: 2,
+    stderr: "payment-status: {file}: line {line}: a cell holds a line break, or a quote is stray\n",
+  }
+}
+
+test "two stray quotes can't hide a credit, and so allow a retry" with scenarios {
+  with_tool(() => {
+    expect run_on([
+      narrated_header,
+      `P1,1,sending_bank,debit,failed,2027-01-07T10:00:01Z,"ACME TV`,
+      `P1,1,settlement,credit,succeeded,2027-01-07T10:00:03Z,UPI CR`,
+      `P2,1,sending_bank,debit,succeeded,2027-01-07T10:01:00Z,SCREEN 32"`,
+    ]) == line_break_in("rows", 2)
+    expect run_on([
+      `payment,attempt,from,step,status,at,"narration`,
+      `P1,1,settlement,credit,succeeded,2027-01-07T10:00:03Z,SCREEN 32"`,
+      `P1,1,sending_bank,debit,failed,2027-01-07T10:00:01Z,ACME TV`,
+    ]) == line_break_in("rows", 1)
+  })
+}
+
+test "a line break in one of the table's cells refuses it" with scenarios {
+  with_tool(() => {
+    write_file(
+      "broken",
+      table_file.utf8_lossy()
+        .replace("receiving_bank settlement", "\"receiving_bank\nsettlement\""),
+    )
+    expect run_command("broken messages") == line_break_in("broken", 3)
+  })
+}
+
+test "quoted commas and doubled quotes are read" with scenarios {
+  expected = """
+    P1 conflict escalate: a person must look at attempt 1
+      attempt 1: the payee was credited, but the debit failed
+    """
+  with_tool(() => {
+    expect run_on([
+      narrated_header,
+      `P1,1,sending_bank,debit,failed,2027-01-07T10:00:01Z,"ACME TV, PUNE"`,
+      `P1,1,settlement,credit,succeeded,2027-01-07T10:00:03Z,"SCREEN 32"""`,
+    ]) == CommandResult { stdout: "{expected}\n" }
+  })
+}
+
 test "the command line is checked" with scenarios {
   with_tool(() => {
     expect run_command(each("", "table", "table messages --now soon")).exit_code == 2
