@@ -117,6 +117,95 @@ test "a report can't be swallowed by a second column, a lost line end or an open
     == "line 2: a quote isn't closed"
 }
 
+// What an export may put in a free-text column, whether or not it knows how to quote.
+table Note     | text: Str      | is_valid: Bool {
+  empty        | ""             | true
+  plain        | "UPI CR"       | true
+  quoted_empty | `""`           | true
+  quoted_comma | `"ACME, PUNE"` | true
+  doubled      | `"""32"", TV"` | true
+  opening      | `"ACME TV`     | false
+  closing      | `SCREEN 32"`   | false
+  inner        | `32" TV`       | false
+  lone         | `"`            | false
+}
+
+// Writes a header and some rows, with a note in each. Either all are read, or the file is refused.
+fn expect_every_row(notes: [Note], column: Size, line_end: Str) {
+  var text = "", written = List<Entry>()
+  for at, note in notes {
+    line = if at == 0 { header.trim() } else { "P{at},1,us,debit,requested,1970-01-01T00:00:00Z" }
+    var cells = line.split(',').list()
+    cells.insert(column, note.text)
+    text.add(cells.join(",") + line_end)
+    if at > 0 {
+      written.push(Entry { payment: "P{at}", message: logged(:debit, :requested) })
+    }
+  }
+
+  entries = read_messages(text) catch _ {
+    expect notes.any(note => not note.is_valid)
+    return
+  }
+
+  expect entries == written
+}
+
+test "no row of an accepted file is passed over, whatever its notes hold" (
+  heading: Note,
+  notes: List<Note>,
+) {
+  expect_every_row([heading] + notes, each(0, 3, 6), each("\n", "\r\n"))
+}
+
+// A long list of notes is nearly always refused, so this tries all the short ones.
+test "no row is passed over between any two notes" {
+  column: Size = each(0, 3, 6)
+  line_end = each("\n", "\r\n")
+  for first in Note.all {
+    for last in Note.all {
+      expect_every_row([first, :plain, last, :plain], column, line_end)
+      expect_every_row([:plain, first, :plain, last], column, line_end)
+    }
+  }
+}
+
+const line_break = "a cell holds a line break, or a quote is stray"
+
+test "a line break in any cell of either file is refused, at the line where its row starts" {
+  row = "P1,1,us,debit,requested,1970-01-01T00:00:00Z\n"
+  is_table = each(true, false)
+  lines = (if is_table { table_text } else { header + row + row }).lines()
+  inside = each("\n", "\r\n", "\r", "\"\"\n\nx")
+  (start, blank_lines) = each(("", 0), ("\u{feff}", 0), ("\n\r\n", 2))
+  for broken_row in 0..lines.size {
+    for broken_column in 0..=lines[0].count(",") + 1 {
+      var text = copy start
+      for at, line in lines {
+        var cells = "{line},note".split(',').map(cell => copy cell)
+        if at == broken_row { cells[broken_column] = "\"{cells[broken_column]}{inside}\"" }
+        text.add(cells.join(",") + "\n")
+      }
+
+      error = if is_table { policy_error(text) } else { messages_error(text) }
+      expect error == "line {blank_lines + broken_row + 1}: {line_break}"
+    }
+  }
+}
+
+test "a line break is named even if it leaves its row misshapen" {
+  row = "P1,1,us,debit,requested,1970-01-01T00:00:00Z"
+  later_notes = each(`32",x`, `32" TV,x`, `"ACME, PUNE",x`)
+  expect messages_error("{header.trim()},a,b\n{row},x,\"ACME\n{row},{later_notes}\n")
+    == "line 2: {line_break}"
+}
+
+test "quotes in the middle of cells don't pass for a line break" {
+  row = "P1,1,us,debit,requested,1970-01-01T00:00:00Z,32\" TV\n"
+  expect messages_error("{header.trim()},note\n{row}{row}")
+    == "line 2: {csv.ErrorKind.bare_quote.message()}"
+}
+
 test "damaged text is read or refused, without a panic" (position: u16, byte: u8?) {
   sample = each(table_text, header + "P1,1,network,debit,failed,2027-01-07T10:00:00+05:30\n")
   var damaged = copy sample.bytes
