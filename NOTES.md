@@ -24,9 +24,6 @@
 - **Should a time in the future be refused?** Today an inquiry that's logged in Indian time but marked
   `Z` holds back the next one by 5½ hours, so the step can reach a person with no further inquiry.
   Refusing it would stop the whole run for one wrong clock.
-- **Should a file prove that it's whole?** Today rows are lost without warning if a file is cut between
-  two of them, or if two stray quotes in an extra column enclose them, since both are valid CSV. A lost
-  report of a credit can allow a retry. The alternative is a last line that counts the rows.
 
 ## Rules that must always hold
 1. Silence is never failure. A timeout, a "not found" or the passing of time settles nothing.
@@ -38,6 +35,7 @@
 6. Nobody is refunded twice, or for a payment that arrived. A reversal is advised only when the debit
    is known to have succeeded and the credit to have failed, and no reversal has begun.
 7. No payment is forgotten. While its outcome is unknown, an inquiry or an escalation is always due.
+8. No row of an accepted file is passed over.
 
 ## Other rules
 - One authority's answer is enough. The library doesn't wait for the others, and if one of them
@@ -65,5 +63,8 @@
 - An inquiry that's dated in the future holds back later inquiries, but never the escalation.
 - In a file, a payment's id is printable ASCII with no spaces, and its case matters. Spaces around a
   cell and extra columns are ignored, but no two columns may have the same name.
+- A line break in a cell is an LF or a CR between its quotes, even at its edge. It's reported ahead of
+  a bad value or a short row anywhere in that file. A quote that's never closed, a quote in the middle
+  of a cell and a lone CR outside quotes each have an error of their own.
 - A file with no line end after its last row is refused if it stops in a `payment`, an `attempt`, the
   `authorities` or a time zone such as `+05`, since that cell may have been cut short.

@@ -22,6 +22,13 @@ Without `--now`, the clock is used. The command keeps nothing between runs, so g
 payment's messages. It exits with 0 whatever it decides. If any file or row is bad, it decides nothing
 and exits with 2.
 
+No cell may hold a line break, in any column or the header of any file, since two stray quotes would
+otherwise swallow the rows between them. The error gives the file and the line on which that row starts,
+and the library refuses such text too. A quoted cell may hold commas and doubled quotes.
+
+**Give it only files that are complete.** One that's cut between two rows can't be told from a whole one,
+and a lost report of a credit can allow a retry.
+
 **The table** ([example](example/table.csv)) has a row each for `debit`, `credit` and `reversal`.
 
 | Column | Meaning |
@@ -135,5 +142,6 @@ the text changes when another passes its deadline.
 - Reading CSV, the order of the output and the exit codes. On generated files, however the rows are
   split, reordered or repeated, the command has to print what the library decides. A file that's cut
   at any byte has to be refused, or give only messages that were written and lose no authority.
+  With stray quotes in any column, it has to be refused, or give every row.
 - Size. The command holds all payments in memory. Four million messages about a million payments took
   about 2 s and 660 MB.

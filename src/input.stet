@@ -67,6 +67,10 @@ pub fn read_messages(text: Str) -> List<Entry> {
 type Row { reader: read csv.Reader }
 
 fn each_row(text: Str, columns: [Text], handle: fn(Row) fails InvalidInput) {
+  if first_row_with_line_break(text) is some(line) {
+    fail InvalidInput { line, reason: "a cell holds a line break, or a quote is stray" }
+  }
+
   {
     var reader = csv.named_reader(text, ',')
     reader.rename_columns(name => name.trim())
@@ -89,6 +93,25 @@ fn each_row(text: Str, columns: [Text], handle: fn(Row) fails InvalidInput) {
     }
   } catch csv.ParseError(e) {
     fail InvalidInput { line: e.line, reason: "{e.kind.message()}" }
+  }
+}
+
+// Two stray quotes make one valid cell of all the rows between them, so no cell may span lines.
+// Returns the line on which the first such row starts. This goes by the text, and not by the
+// reader's cells, since such a row is often too misshapen for the reader to return.
+fn first_row_with_line_break(text: Str) -> Int? {
+  var rest = text.trim_prefix("\u{feff}")
+  loop {
+    // The reader refuses a quote that's never closed, or that opens in the middle of a cell.
+    (before, some(opened)) = rest.cut('"') else return none
+    (quoted, some(after)) = opened.cut('"') else return none
+    if before.bytes.last() is some(byte) and byte is not ',' | '\n' { return none }
+
+    if quoted.has('\n') or quoted.has('\r') {
+      return 1 + text[..text.size - opened.size].count("\n")
+    }
+
+    rest = after
   }
 }
 

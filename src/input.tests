@@ -74,7 +74,7 @@ test "a bad cell refuses the file, and is named" {
     ("payment", "P1", "P1\u{a0}"),
     ("payment", "P1", "P 1"),
     ("payment", "P1", "P\u{1b}1"),
-    ("payment", "P1", "\"P\n1\""),
+    ("payment", "P1", "\"P\t1\""),
     ("attempt", ",1,", ",0,"),
     ("attempt", ",1,", ",99999999999999999999,"),
     ("from", "network", "npci"),

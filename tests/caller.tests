@@ -38,4 +38,7 @@ test "a caller can read the CSV and write the advice, as the command does" {
   expect payment_status.as_text("P4", assessment) == "P4 failed retry: attempt 2 may be sent\n"
   expect payment_status.as_json("P4", assessment).starts_with(`{"payment":"P4","standing":"failed"`)
   expect payment_status.read_policy("") fails payment_status.InvalidInput { .. }
+  expect payment_status.read_messages(
+    "payment,attempt,from,step,status,at,\"a\nb\"\n"
+  ) fails payment_status.InvalidInput { line: some(1), .. }
 }
