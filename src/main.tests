@@ -164,7 +164,7 @@ test "a file that's cut short in P12's id doesn't let P1 be retried" with scenar
   })
 }
 
-const narrated_header = "payment,attempt,from,step,status,at,narration"
+const header = "payment,attempt,from,step,status,at"
 
 fn run_on(lines: [Str]) -> CommandResult {
   write_file("rows", lines.join("\n") + "\n")
@@ -181,7 +181,7 @@ fn line_break_in(file: Str, line: Int) -> CommandResult {
 test "two stray quotes can't hide a credit, and so allow a retry" with scenarios {
   with_tool(() => {
     expect run_on([
-      narrated_header,
+      "{header},narration",
       `P1,1,sending_bank,debit,failed,2027-01-07T10:00:01Z,"ACME TV`,
       `P1,1,settlement,credit,succeeded,2027-01-07T10:00:03Z,UPI CR`,
       `P2,1,sending_bank,debit,succeeded,2027-01-07T10:01:00Z,SCREEN 32"`,
@@ -212,9 +212,54 @@ test "quoted commas and doubled quotes are read" with scenarios {
     """
   with_tool(() => {
     expect run_on([
-      narrated_header,
+      "{header},narration",
       `P1,1,sending_bank,debit,failed,2027-01-07T10:00:01Z,"ACME TV, PUNE"`,
       `P1,1,settlement,credit,succeeded,2027-01-07T10:00:03Z,"SCREEN 32"""`,
+    ]) == CommandResult { stdout: "{expected}\n" }
+  })
+}
+
+test "a refund that's owed shows behind another attempt's conflict" with scenarios {
+  expected = """
+    P1 conflict escalate: a person must look at attempt 1
+      attempt 1: the debit is reported as both succeeded and failed
+      also reversal_due reverse: return the debit of attempt 2 to the payer
+    """
+  with_tool(() => {
+    expect run_on([
+      header,
+      "P1,1,sending_bank,debit,failed,2027-01-07T09:00:00Z",
+      "P1,2,sending_bank,debit,succeeded,2027-01-07T09:05:00Z",
+      "P1,2,receiving_bank,credit,failed,2027-01-07T09:05:02Z",
+      "P1,1,settlement,debit,succeeded,2027-01-07T10:00:00Z",
+    ]) == CommandResult { stdout: "{expected}\n" }
+  })
+}
+
+test "each other attempt that needs something has a line, escalated or not" with scenarios {
+  expected = """
+    P1 debit_unknown escalate: a person must look at the debit of attempt 3, since 2027-01-07T09:00:00.000Z
+      also reversal_failed escalate: a person must look at attempt 2
+      also debit_unknown inquire: debit of attempt 4, ask sending_bank and settlement at 2027-01-07T10:10:00.000Z, escalate at 2027-01-07T12:10:00.000Z
+      also debit_unknown wait: debit of attempt 5, ask sending_bank and settlement at 2027-01-07T10:10:30.000Z, escalate at 2027-01-07T12:09:00.000Z
+    P2 reversal_due reverse: return the debit of attempt 2 to the payer
+      also reversal_due reverse: return the debit of attempt 1 to the payer
+    """
+  with_tool(() => {
+    expect run_on([
+      header,
+      "P1,5,us,debit,requested,2027-01-07T10:09:00Z",
+      "P1,1,sending_bank,debit,failed,2027-01-07T06:00:00Z",
+      "P1,2,sending_bank,debit,succeeded,2027-01-07T06:30:00Z",
+      "P1,2,receiving_bank,credit,failed,2027-01-07T06:30:02Z",
+      "P1,2,sending_bank,reversal,failed,2027-01-07T06:40:00Z",
+      "P1,3,network,debit,timeout,2027-01-07T07:00:00Z",
+      "P2,1,sending_bank,debit,succeeded,2027-01-07T10:00:00Z",
+      "P2,1,receiving_bank,credit,failed,2027-01-07T10:00:02Z",
+      "P2,2,sending_bank,debit,succeeded,2027-01-07T10:01:00Z",
+      "P2,2,receiving_bank,credit,failed,2027-01-07T10:01:02Z",
+      "P2,3,sending_bank,debit,succeeded,2027-01-07T10:02:00Z",
+      "P2,3,receiving_bank,credit,succeeded,2027-01-07T10:02:02Z",
     ]) == CommandResult { stdout: "{expected}\n" }
   })
 }
