@@ -3,6 +3,7 @@ import random
 import ./attempts { Contradiction, Findings, Standing }
 import ./evidence { Finding }
 import ./messages { AttemptNumber, Event, Message, Participant, Status, Step }
+import ./output { as_text }
 import ./payments { Action, Assessment, Payment }
 import ./policy { Policy, StepPolicy }
 import ./samples { Drawn, Minutes, credit, debit, logged, minute, reversal, sample_policy }
@@ -185,7 +186,7 @@ fn lead_of(verdicts: [Verdict]) -> Verdict {
     else panic("no attempts")
 }
 
-fn expect_agreement(messages: [Message], policy: Policy, now: Moment) {
+fn verdicts_on(messages: [Message], policy: Policy, now: Moment) -> List<Verdict> {
   latest = messages.map(message => message.attempt).max() else 1
   var stories = List<(Int, Story)>(), has_gap = false
   for number in 1..=latest {
@@ -196,8 +197,12 @@ fn expect_agreement(messages: [Message], policy: Policy, now: Moment) {
   }
 
   is_paid_twice = stories.count(((_, story)) => story.knows(:credit, :succeeded)) > 1
-  verdicts = stories.map(((number, story)) => story.verdict(number, is_paid_twice, now))
+  stories.map(((number, story)) => story.verdict(number, is_paid_twice, now))
+}
 
+fn expect_agreement(messages: [Message], policy: Policy, now: Moment) {
+  latest = messages.map(message => message.attempt).max() else 1
+  verdicts = verdicts_on(messages, policy, now)
   assessment = assessed(messages, policy, now)
   expect assessment.attempts.size == verdicts.size
   for at, verdict in verdicts {
@@ -291,6 +296,50 @@ test "every three attempts agree with the model" {
   for first in outcomes(1) {
     for second in outcomes(2) {
       for third in outcomes(3) { expect_agreement(first + second + third, policy, now) }
+    }
+  }
+}
+
+// The first line of a payment for which this attempt speaks. output.tests gives those in full.
+fn Verdict.line(self, id: Str) -> Text {
+  as_text(id, Assessment {
+    standing: @standing,
+    action: @call.action,
+    attempt: @number,
+    follow_up: @call.follow_up,
+    attempts: [],
+  })
+}
+
+fn expect_nothing_hidden(messages: [Message], policy: Policy, now: Moment) {
+  verdicts = verdicts_on(messages, policy, now)
+  text = as_text("P", assessed(messages, policy, now))
+  open = verdicts.filter(one => one.standing is not :paid | :failed | :reversed)
+  for verdict in open {
+    expect text.contains("attempt {verdict.number}")
+    expect not text.contains("retry") and not text.contains("done")
+  }
+
+  lead = lead_of(verdicts)
+  others = open.filter(one => one.number != lead.number and one.standing != :conflict)
+  expect text.ends_with(others.map(one => one.line("  also")).join(""))
+  expect text.lines().size == 1 + verdicts.sum(one => one.contradictions.size) + others.size
+}
+
+test "the text hides no attempt that's open, for any messages under any table" (
+  drawn: List<Drawn>,
+  drawn_table: DrawnTable,
+  now: Minutes,
+) {
+  expect_nothing_hidden(drawn.map(one => one.message()), drawn_table.policy(), minute(now))
+}
+
+test "the text hides none of any three attempts" {
+  policy = sample_policy()
+  now = minute(each(0, 2, 121, 900))
+  for first in outcomes(1) {
+    for second in outcomes(2) {
+      for third in outcomes(3) { expect_nothing_hidden(first + second + third, policy, now) }
     }
   }
 }
