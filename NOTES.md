@@ -12,10 +12,6 @@
 - **Should a reversal's clock wait until the reversal begins?** Today an earlier inquiry or `not_found`
   starts it, so a reversal that's requested a day after one is escalated at once, and nobody is asked
   about it. That calls a person early and never late, so it's kept.
-- **Should other attempts get advice while one is escalated?** Today the payment has one action, so
-  another attempt's owed reversal, inquiry or missed deadline shows only in the JSON. Behind a conflict
-  or a failed reversal, which never close, that's for good. The alternative is an action for each
-  attempt.
 - **Should advice that nobody follows reach a person?** Today an owed reversal stays `reverse`, and a
   missing attempt stays `inquire`, for years if need be. The alternative is a deadline for each, counted
   from the payment's last message.
@@ -36,6 +32,8 @@
    is known to have succeeded and the credit to have failed, and no reversal has begun.
 7. No payment is forgotten. While its outcome is unknown, an inquiry or an escalation is always due.
 8. No row of an accepted file is passed over.
+9. The text names every attempt that's listed and isn't paid, failed or reversed, and never offers a
+   retry or says `done` while there is one.
 
 ## Other rules
 - One authority's answer is enough. The library doesn't wait for the others, and if one of them

@@ -15,8 +15,15 @@ prints a line for each payment, sorted by id, and one for each contradiction. Th
     P5 conflict escalate: a person must look at attempt 1
       attempt 1: the credit is reported as both succeeded and failed
 
-`--json` prints a line of JSON for each payment, with each attempt and who said what. **Read it for any
-payment that's escalated,** since the text advises on one attempt, and another may be owed a refund.
+The first line is about the payment's most urgent attempt. After the contradictions, each other attempt
+that needs something has a line of its own, in order of number, whether or not the payment is escalated:
+
+      also reversal_due reverse: return the debit of attempt 2 to the payer
+
+That includes the first attempt that's missing from the numbers. One that's paid, failed, reversed or in
+conflict has no such line.
+
+`--json` prints a line of JSON for each payment, with each attempt and who said what.
 
 Without `--now`, the clock is used. The command keeps nothing between runs, so give it all of a
 payment's messages. It exits with 0 whatever it decides. If any file or row is bad, it decides nothing
@@ -80,6 +87,9 @@ pub fn next_attempt(table_csv: Str, now: Moment) -> Int? {
 }
 ```
 
+`assessment.action` is for the most urgent attempt, and each of `assessment.attempts` has its own. An
+attempt's own `retry` or `done` only says that it has ended, so take those two from the payment alone.
+
 A ledger has one owner. If several workers act on its advice, have each record its `requested` message
 in the same turn as its `assess`.
 
@@ -124,8 +134,7 @@ The proofs stop at the `Message` and `Policy` values that go in, and the `Assess
 A deadline needs a message to count from. So an attempt that's missing from the numbers has none, and
 one whose messages are all dated in the future has a late one, until you record the inquiry that's
 advised. Likewise, a reversal that's owed is advised until it has begun, and isn't itself escalated.
-An escalation is proved of the payment as a whole. If one attempt already has it escalated, nothing in
-the text changes when another passes its deadline.
+An escalation is proved of the payment as a whole.
 
 ## What's only tested
 
@@ -138,7 +147,8 @@ the text changes when another passes its deadline.
   table's time, even if an attempt is missing or a message is dated in the future.
 - That a report resent with a later time changes nothing.
 - The text and the JSON. They're given in full for payments with several attempts. On generated
-  messages, the JSON has to show the decision, every contradiction and every report.
+  messages, the JSON has to show the decision, every contradiction and every report, and the text has
+  to name every open attempt, with the model's advice for it.
 - Reading CSV, the order of the output and the exit codes. On generated files, however the rows are
   split, reordered or repeated, the command has to print what the library decides. A file that's cut
   at any byte has to be refused, or give only messages that were written and lose no authority.

@@ -209,6 +209,7 @@ fn expect_agreement(messages: [Message], policy: Policy, now: Moment) {
     attempt = assessment.attempts[at]
     expect attempt.number == verdict.number
     expect attempt.standing == verdict.standing
+    expect attempt.action == verdict.call.action
     expect attempt.findings == verdict.findings
     expect attempt.contradictions == verdict.contradictions
     expect attempt.follow_up == verdict.call.follow_up

@@ -2,25 +2,38 @@
 import json { Json }
 import time
 import ./evidence { Evidence, Finding }
-import ./messages { Participant, Status }
-import ./payments { Assessment, AttemptSummary }
+import ./messages { AttemptNumber, Participant, Status }
+import ./payments { Action, Assessment, AttemptSummary }
 import ./schedule { FollowUp }
 
-// One line for the payment, and one more for each contradiction.
+// One line for the payment, one for each contradiction, and one for each other attempt that needs
+// something.
 pub fn as_text(id: Str, assessment: Assessment) -> Text {
-  var text = "{id} {assessment.standing} {assessment.action}: {advice(assessment)}\n"
+  lead = advice(assessment.action, assessment.attempt, assessment.follow_up)
+  var text = "{id} {assessment.standing} {assessment.action}: {lead}\n"
   for attempt in assessment.attempts {
     for contradiction in attempt.contradictions {
       text.add("  attempt {attempt.number}: {contradiction.explanation}\n")
     }
   }
 
+  for attempt in assessment.attempts {
+    // An attempt that's in conflict has been named above, with its contradictions.
+    if attempt.number == assessment.attempt
+        or attempt.standing is :paid | :failed | :reversed | :conflict {
+      continue
+    }
+
+    own = advice(attempt.action, attempt.number, attempt.follow_up)
+    text.add("  also {attempt.standing} {attempt.action}: {own}\n")
+  }
+
   text
 }
 
-fn advice(assessment: Assessment) -> Text {
-  attempt = "attempt {assessment.attempt}"
-  match (assessment.action, assessment.follow_up) {
+fn advice(action: Action, number: AttemptNumber, follow_up: FollowUp?) -> Text {
+  attempt = "attempt {number}"
+  match (action, follow_up) {
     (:done, _) => "{attempt} reached the payee"
     (:retry, _) => "{attempt} may be sent"
     (:reverse, _) => "return the debit of {attempt} to the payer"

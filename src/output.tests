@@ -76,6 +76,7 @@ test "the text lists every contradiction of every attempt" {
       attempt 5: the payer was refunded, but the debit failed
       attempt 5: the payee was credited, and the payer was refunded too
       attempt 5: the payee was credited by more than one attempt
+      also debit_unknown inquire: debit of attempt 4, ask sending_bank and settlement at 1970-01-01T00:00:00.000Z, escalate at 1970-01-01T01:00:00.000Z
     """
   expect as_text("P", assessed(messages, now: 0)) == "{expected}\n"
 }

@@ -23,6 +23,7 @@ pub table Action | urgency: Int {
 pub data AttemptSummary {
   number: AttemptNumber,
   standing: Standing,
+  action: Action,  // As if it were the only attempt. Only the payment's action allows a retry.
   evidence: Attempt,
   findings: Findings,
   contradictions: List<Contradiction>,
@@ -157,8 +158,8 @@ pub fn Payment.assess(self, policy: Policy, now: Moment) -> Assessment {
   }
 
   attempts = @summaries(policy, now)
-  lead = most_urgent(attempts, now)
-  action = lead.action(now)
+  lead = most_urgent(attempts)
+  action = lead.action
 
   // No attempt is left out of the comparison.
   prove every number, attempt in @attempts {
@@ -172,9 +173,9 @@ pub fn Payment.assess(self, policy: Policy, now: Moment) -> Assessment {
   // No attempt ranks above the lead. Saying so keeps the proof quick.
   prove every number, attempt in @attempts {
     summary = summarize(number, attempt, @is_paid_twice(policy), policy, now)
-    summary.action(now).urgency <= action.urgency
+    summary.action.urgency <= action.urgency
       and (summary.standing != :conflict or lead.standing == :conflict)
-      and not summary.is_more_pressing(lead, now)
+      and not summary.is_more_pressing(lead)
   }
 
   // And so does this, which follows from it.
@@ -300,7 +301,7 @@ fn summarize(
     next.due_at() <= now + policy.for_step(next.step).escalate_after
   }
 
-  claim if is_overdue(attempt, policy, now) { result.action(now) == :escalate }
+  claim if is_overdue(attempt, policy, now) { result.action == :escalate }
   claim every moment: Moment {
     if is_overdue(attempt, policy, moment) {
       result.standing == :conflict or result.follow_up is some(next) and next.due_at() <= moment
@@ -318,13 +319,15 @@ fn summarize(
     contradictions.push(:paid_twice)
   }
 
+  next = unknown_step(standing).map(step => follow_up(attempt, step, policy, now))
   AttemptSummary {
     number,
     standing,
+    action: action_for(standing, next, now),
     evidence: attempt,
     findings,
     contradictions,
-    follow_up: unknown_step(standing).map(step => follow_up(attempt, step, policy, now)),
+    follow_up: next,
   }
 }
 
@@ -335,15 +338,14 @@ table unknown_step(standing: Standing) -> Step? {
   else              => none
 }
 
-// What this attempt would call for if it were the payment's only one.
-fn AttemptSummary.action(self, now: Moment) -> Action {
-  match @standing {
+fn action_for(standing: Standing, chase: FollowUp?, now: Moment) -> Action {
+  match standing {
     :conflict | :reversal_failed => :escalate
     :reversal_due => :reverse
     :paid => :done
     :failed | :reversed => :retry
     :debit_unknown | :credit_unknown | :reversal_unknown => {
-      next = @follow_up else panic("an unknown step has a follow-up")
+      next = chase else panic("an unknown step has a follow-up")
       if now >= next.escalate_at {
         :escalate
       } else if now >= next.due_at() {
@@ -356,11 +358,9 @@ fn AttemptSummary.action(self, now: Moment) -> Action {
 }
 
 // Whether this attempt, and not the other, should speak for the payment.
-fn AttemptSummary.outranks(self, other: AttemptSummary, now: Moment) -> Bool {
+fn AttemptSummary.outranks(self, other: AttemptSummary) -> Bool {
   if (@standing == :conflict) != (other.standing == :conflict) { return @standing == :conflict }
-  urgency = @action(now).urgency
-  other_urgency = other.action(now).urgency
-  if urgency != other_urgency { return urgency > other_urgency }
+  if @action != other.action { return @action.urgency > other.action.urgency }
   if @follow_up is some(mine)
       and other.follow_up is some(theirs)
       and mine.due_at() != theirs.due_at() {
@@ -371,25 +371,29 @@ fn AttemptSummary.outranks(self, other: AttemptSummary, now: Moment) -> Bool {
 }
 
 // Unlike `outranks`, this leaves ties unbroken.
-spec fn AttemptSummary.is_more_pressing(self, other: AttemptSummary, now: Moment) -> Bool {
+spec fn AttemptSummary.is_more_pressing(self, other: AttemptSummary) -> Bool {
   if @standing == :conflict or other.standing == :conflict {
     other.standing != :conflict
-  } else if @action(now) != other.action(now) {
-    @action(now).urgency > other.action(now).urgency
+  } else if @action != other.action {
+    @action.urgency > other.action.urgency
   } else {
     @follow_up is some(mine) and other.follow_up is some(theirs) and mine.due_at() < theirs.due_at()
   }
 }
 
-fn most_urgent(attempts: [AttemptSummary], now: Moment) -> AttemptSummary {
+fn most_urgent(attempts: [AttemptSummary]) -> AttemptSummary {
   require not attempts.is_empty()
+  proved require every attempt in attempts {
+    if attempt.standing == :conflict { attempt.action == :escalate }
+  }
+
   claim attempts.has(result)
-  claim every attempt in attempts { attempt.action(now).urgency <= result.action(now).urgency }
+  claim every attempt in attempts { attempt.action.urgency <= result.action.urgency }
   claim every attempt in attempts {
     if attempt.standing == :conflict { result.standing == :conflict }
   }
 
-  claim every attempt in attempts { not attempt.is_more_pressing(result, now) }
+  claim every attempt in attempts { not attempt.is_more_pressing(result) }
 
   // Those with a due time are compared first. A failed reversal has none, so in a single pass it
   // could displace the attempt that's due first, and then give way to one that's due later.
@@ -397,19 +401,19 @@ fn most_urgent(attempts: [AttemptSummary], now: Moment) -> AttemptSummary {
   for at, attempt in attempts {
     invariant lead.follow_up is not none or every other in attempts { other.follow_up is none }
     invariant every seen in attempts[..at] {
-      seen.follow_up is none or not seen.is_more_pressing(lead, now)
+      seen.follow_up is none or not seen.is_more_pressing(lead)
     }
 
-    if attempt.follow_up is not none and attempt.outranks(lead, now) { lead = attempt }
+    if attempt.follow_up is not none and attempt.outranks(lead) { lead = attempt }
   }
 
   for at, attempt in attempts {
     invariant attempts.has(lead)
     invariant every index, other in attempts {
-      if index < at or other.follow_up is not none { not other.is_more_pressing(lead, now) }
+      if index < at or other.follow_up is not none { not other.is_more_pressing(lead) }
     }
 
-    if attempt.follow_up is none and attempt.outranks(lead, now) { lead = attempt }
+    if attempt.follow_up is none and attempt.outranks(lead) { lead = attempt }
   }
 
   lead
