@@ -117,6 +117,9 @@ These hold for any table and any messages, for each call of the library that ret
   message has ended too.
 - A payment is `done` whenever one attempt is paid and the rest have ended, with no gap in the numbers.
 - A reversal that's owed is advised, unless the payment is escalated. If it fails, that's escalated.
+- Whatever the other attempts need, an attempt's own action is `reverse` exactly when it's owed a
+  reversal, and is `escalate` if its reversal has failed or its deadline has passed. The payment is never
+  `done` or retried while any attempt that's listed is open. Printing that advice is only tested.
 - If the step that an attempt is waiting for stays unknown, the payment is escalated `escalate_after`
   from the step's start. No other message and no later run puts that off.
 - Once every `escalate_after` has passed since an attempt's last message, the attempt is paid, has
@@ -134,7 +137,6 @@ The proofs stop at the `Message` and `Policy` values that go in, and the `Assess
 A deadline needs a message to count from. So an attempt that's missing from the numbers has none, and
 one whose messages are all dated in the future has a late one, until you record the inquiry that's
 advised. Likewise, a reversal that's owed is advised until it has begun, and isn't itself escalated.
-An escalation is proved of the payment as a whole.
 
 ## What's only tested
 

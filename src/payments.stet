@@ -1,5 +1,5 @@
 // One payment: all of its attempts together, and what to do about it next.
-part proofs/contradictions, proofs/deadlines, proofs/order
+part proofs/advice, proofs/contradictions, proofs/deadlines, proofs/order
 
 import ./attempts { Attempt, Contradiction, Findings, Standing }
 import ./evidence { Evidence }
