@@ -264,6 +264,52 @@ test "each other attempt that needs something has a line, escalated or not" with
   })
 }
 
+test "a reversal isn't overdue before it has begun" with scenarios {
+  expected = """
+    P1 reversal_unknown wait: reversal of attempt 1, ask sending_bank and settlement at 2027-01-07T10:14:00.000Z, escalate at 2027-01-08T10:09:00.000Z
+    P2 reversal_unknown inquire: reversal of attempt 1, ask sending_bank and settlement at 2027-01-07T10:05:00.000Z, escalate at 2027-01-08T10:00:00.000Z
+    P3 reversal_unknown escalate: a person must look at the reversal of attempt 1, since 2027-01-07T10:10:00.000Z
+    """
+  with_tool(() => {
+    expect run_on([
+      header,
+      "P1,1,sending_bank,debit,succeeded,2027-01-04T10:00:00Z",
+      "P1,1,settlement,reversal,not_found,2027-01-04T18:00:00Z",
+      "P1,1,receiving_bank,credit,failed,2027-01-07T10:00:00Z",
+      "P1,1,us,reversal,requested,2027-01-07T10:09:00Z",
+      "P2,1,sending_bank,debit,succeeded,2027-01-04T10:00:00Z",
+      "P2,1,us,reversal,inquired,2027-01-07T09:50:00Z",
+      "P2,1,receiving_bank,credit,failed,2027-01-07T09:45:00Z",
+      "P2,1,network,reversal,pending,2027-01-07T10:00:00Z",
+      "P3,1,sending_bank,debit,succeeded,2027-01-04T10:00:00Z",
+      "P3,1,settlement,reversal,not_found,2027-01-04T18:00:00Z",
+      "P3,1,receiving_bank,credit,failed,2027-01-06T10:00:00Z",
+      "P3,1,us,reversal,requested,2027-01-06T10:10:00Z",
+      "P3,1,us,reversal,requested,2027-01-07T10:00:00Z",
+    ]) == CommandResult { stdout: "{expected}\n" }
+  })
+}
+
+test "an inquiry counts if the reversal starts in the future, or at that moment" with scenarios {
+  expected = """
+    P1 reversal_unknown wait: reversal of attempt 1, ask sending_bank and settlement at 2027-01-07T11:00:00.000Z, escalate at 2027-01-08T10:00:00.000Z
+    P2 reversal_unknown wait: reversal of attempt 1, ask sending_bank and settlement at 2027-01-07T11:00:00.000Z, escalate at 2027-01-08T10:00:00.000Z
+    """
+  with_tool(() => {
+    expect run_on([
+      header,
+      "P1,1,sending_bank,debit,succeeded,2027-01-07T09:00:00Z",
+      "P1,1,receiving_bank,credit,failed,2027-01-07T09:00:02Z",
+      "P1,1,us,reversal,requested,2072-01-07T09:01:00Z",
+      "P1,1,us,reversal,inquired,2027-01-07T10:00:00Z",
+      "P2,1,sending_bank,debit,succeeded,2027-01-07T09:00:00Z",
+      "P2,1,receiving_bank,credit,failed,2027-01-07T09:00:02Z",
+      "P2,1,us,reversal,requested,2027-01-07T10:00:00Z",
+      "P2,1,us,reversal,inquired,2027-01-07T10:00:00Z",
+    ]) == CommandResult { stdout: "{expected}\n" }
+  })
+}
+
 test "the command line is checked" with scenarios {
   with_tool(() => {
     expect run_command(each("", "table", "table messages --now soon")).exit_code == 2
