@@ -110,6 +110,10 @@ fn Story.contradictions(self, is_paid_twice: Bool) -> List<Contradiction> {
   found
 }
 
+fn shows_a_try(event: Event) -> Bool {
+  event is :requested | :reported(_, :succeeded | :failed | :pending | :timeout)
+}
+
 // What one attempt calls for, and when that's due.
 data Call { action: Action, due_at: Moment? = none, follow_up: FollowUp? = none }
 
@@ -122,12 +126,20 @@ fn Story.chase(self, step: Step, now: Moment) -> Call {
     escalate_at: now + timing.escalate_after,
   }
 
+  // Once a reversal has begun, all that's dated earlier is left out.
+  began = @messages
+    .filter(message => step == :reversal and message.step == step and shows_a_try(message.event))
+    .map(message => message.at)
+    .filter(at => at <= now)
+    .min()
+  current = @messages.filter(message => message.at >= (began else message.at))
+
   counted =
-    @messages.filter(message => message.at <= now and (step != :reversal or message.step == step))
+    current.filter(message => message.at <= now and (step != :reversal or message.step == step))
   start = counted.map(message => message.at).min()
     else return Call { action: :inquire, due_at: now, follow_up: plan }
   deadline = start + timing.escalate_after
-  inquiries = @messages.filter(message => message.step == step and message.event == :inquired)
+  inquiries = current.filter(message => message.step == step and message.event == :inquired)
   next = inquiries.map(message => message.at + timing.inquire_every).max()
     else (start + timing.inquire_after)
   if deadline <= now or deadline <= next {
@@ -265,6 +277,27 @@ test "every pair of attempts agrees with the model" {
   seconds = histories(2)
   for first in histories(1) {
     for second in seconds { expect_agreement(first + second, policy, now) }
+  }
+}
+
+// Random messages seldom leave a reversal unknown, either. The times tie, and lie on both sides of
+// `now`, so that a reversal can start before, with or after an inquiry, or in the future.
+test "every three messages about a reversal agree with the model" {
+  policy = sample_policy()
+  now = minute(each(5, 10, 20, 30, 190, 200))
+  events: List<Event> = [:requested, :inquired] + Status.all.map(one => :reported(:network, one))
+  var heard = List<Message>()
+  for event in events {
+    for at in [10, 20, 195] { heard.push(logged(:reversal, event, at)) }
+  }
+
+  stuck = [debit(:succeeded), credit(:failed)]
+  for first in heard {
+    for second in heard {
+      for third in heard {
+        expect_agreement(stuck + [first, second, third], policy, now)
+      }
+    }
   }
 }
 

@@ -23,6 +23,33 @@ pub proof fn silence_reaches_a_person(
   prove is_late(attempt, step, policy, now)
 }
 
+// Once a reversal's start has passed, it has the table's whole time from that start, and no more.
+pub proof fn reversal_has_its_whole_time(
+  messages: [Message],
+  start: Message,
+  summary: AttemptSummary,
+  policy: Policy,
+  now: Moment,
+) {
+  require messages.has(start), begins_reversal(start, summary.number), start.at <= now
+  require every message in messages {
+    if begins_reversal(message, summary.number) { start.at <= message.at }
+  }
+
+  require Payment.of(messages).assess(policy, now) returns _
+  require Payment.of(messages).assess(policy, now).attempts.has(summary)
+  require summary.standing == :reversal_unknown
+  spec deadline = start.at + policy.reversal.escalate_after
+  claim summary.follow_up is some(next) and next.escalate_at == deadline
+  claim (summary.action == :escalate) == (now >= deadline)
+}
+
+spec fn begins_reversal(message: Message, number: AttemptNumber) -> Bool {
+  message.attempt == number
+    and message.step == :reversal
+    and message.event is not :inquired | :reported(_, :not_found)
+}
+
 // This doesn't depend on which step is chased. Once all of the table's times have passed since an
 // attempt's last message, it has ended, it's owed a reversal, or a person has the payment.
 pub proof fn no_attempt_is_forgotten(
