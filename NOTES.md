@@ -9,9 +9,6 @@
   escalated for good, and the person's ruling is kept outside this library.
 - **Should amounts be compared?** The spec speaks only of steps, so messages carry no amount, and a
   partial credit or reversal can't be expressed.
-- **Should a reversal's clock wait until the reversal begins?** Today an earlier inquiry or `not_found`
-  starts it, so a reversal that's requested a day after one is escalated at once, and nobody is asked
-  about it. That calls a person early and never late, so it's kept.
 - **Should advice that nobody follows reach a person?** Today an owed reversal stays `reverse`, and a
   missing attempt stays `inquire`, for years if need be. The alternative is a deadline for each, counted
   from the payment's last message.
@@ -34,6 +31,8 @@
 8. No row of an accepted file is passed over.
 9. The text names every attempt that's listed and isn't paid, failed or reversed, and never offers a
    retry or says `done` while there is one.
+10. Once a reversal's start has passed, it gets the table's whole time from that start, and no more,
+    whatever the order of the messages and however often they're repeated.
 
 ## Other rules
 - One authority's answer is enough. The library doesn't wait for the others, and if one of them
@@ -48,16 +47,14 @@
   anyone called it succeeded, pending or timed out. Then an authority has to answer first.
 - A reversal has begun once it's requested, or anyone reports anything but `not_found` about it. A
   paid attempt stays open until such a reversal is known to have failed.
-- A reversal that's due stays `reverse` until it has begun, and isn't escalated before then. Its clock
-  starts at the earliest message about it, even an inquiry or a `not_found` from before it began.
 - An escalation for silence ends when the answer arrives. No inquiries are planned meanwhile.
 - If the attempt numbers have a gap, the first missing attempt is listed as unknown.
 - With several attempts, the most urgent speaks for the payment: a conflict, then `escalate`,
   `reverse`, `inquire`, `wait`, `done` and `retry`. Ties go to the one that's due first, and then to
   the latest attempt. A failed reversal has no due time, so it's compared by its number alone with
   the overdue attempt that was due first.
-- Every message counts as evidence, even if it's dated after `now`. If a step has no start, or a start
-  in the future, an inquiry is due at once, and recording that inquiry starts the clock.
+- Every message counts as evidence, even if it's dated after `now`. If a step has no message to count
+  from that's dated `now` or earlier, an inquiry is due at once, and recording it starts the clock.
 - An inquiry that's dated in the future holds back later inquiries, but never the escalation.
 - In a file, a payment's id is printable ASCII with no spaces, and its case matters. Spaces around a
   cell and extra columns are ignored, but no two columns may have the same name.

@@ -46,8 +46,13 @@ and a lost report of a credit can allow a retry.
 | `inquire_every` | The time from one inquiry to the next |
 | `escalate_after` | The time from its start until a person has to look |
 
-The debit and the credit start at the attempt's earliest message, and the reversal at the earliest
-message about it.
+The debit and the credit start at the attempt's earliest message. A reversal starts at the earliest
+message which shows that it has begun: our `requested`, or anyone's report but `not_found`. An inquiry
+from before that start doesn't count towards when to ask next, and one at the same moment does.
+
+While a reversal's start is still in the future, it's timed from the earliest message of any kind about
+it, and every inquiry counts, so that a wrong date can't keep it from a person. **Its deadline may
+therefore move once, when the start passes,** even if it has been escalated by then.
 
 **A message** ([example](example/messages.csv)) has the columns `payment`, `attempt` (from 1), `from`,
 `step`, `status` and `at` (RFC 3339). Settlement files use the same columns.
@@ -121,7 +126,10 @@ These hold for any table and any messages, for each call of the library that ret
   reversal, and is `escalate` if its reversal has failed or its deadline has passed. The payment is never
   `done` or retried while any attempt that's listed is open. Printing that advice is only tested.
 - If the step that an attempt is waiting for stays unknown, the payment is escalated `escalate_after`
-  from the step's start. No other message and no later run puts that off.
+  from the step's start. For a debit or a credit, no other message and no later run puts that off.
+- Once a reversal's start has passed, and while it's the step that's unknown, its deadline is exactly
+  `escalate_after` from that start, whatever the order of the messages and however often they're
+  repeated. While the start is in the future, any message about the reversal sets a deadline.
 - Once every `escalate_after` has passed since an attempt's last message, the attempt is paid, has
   ended or is owed a reversal, or else the payment is escalated.
 - Nothing is escalated but a conflict, a failed reversal or a step that's past its deadline. That holds
@@ -146,7 +154,8 @@ advised. Likewise, a reversal that's owed is advised until it has begun, and isn
   one of the most urgent, and that none of those is due sooner. How it breaks other ties, and that an
   escalation names the attempt that it picked, are only tested.
 - That a caller who follows the advice and records it is brought to a person or to an end, in the
-  table's time, even if an attempt is missing or a message is dated in the future.
+  table's time, even if an attempt is missing or a message is dated in the future. If a reversal's start
+  passes meanwhile, the time counts from then.
 - That a report resent with a later time changes nothing.
 - The text and the JSON. They're given in full for payments with several attempts. On generated
   messages, the JSON has to show the decision, every contradiction and every report, and the text has

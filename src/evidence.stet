@@ -1,7 +1,7 @@
 // What has been heard about one step of one attempt.
 //
-// Evidence keeps only which things were said, the earliest time and the latest inquiry. None of
-// those depends on the order of the messages or on how often one was repeated.
+// Evidence keeps only which things were said, the earliest time, when the step began and the latest
+// inquiry. None of those depends on the order of the messages or on how often one was repeated.
 import ./messages { Event, Participant, Status }
 
 // What the authorities on a step have established.
@@ -19,6 +19,7 @@ pub type Evidence {
   reports: [Statuses; 4] = [[false; 5]; 4],  // Indexed by Participant.
   pub readonly was_requested: Bool = false,
   pub readonly first_heard: Moment? = none,
+  pub readonly began_at: Moment? = none,  // The earliest message that shows the step was tried.
   pub readonly last_inquiry: Moment? = none,
 }
 
@@ -49,6 +50,7 @@ pub fn Evidence.record(edit self, event: Event, at: Moment) {
   claim @first_heard == min(old @first_heard else at, at)
 
   @first_heard = min(@first_heard else at, at)
+  if event is not :inquired | :reported(_, :not_found) { @began_at = min(@began_at else at, at) }
   match event {
     :reported(from, status) => @reports[Int(from)][Int(status)] = true
     :requested => @was_requested = true

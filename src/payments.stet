@@ -5,7 +5,7 @@ import ./attempts { Attempt, Contradiction, Findings, Standing }
 import ./evidence { Evidence }
 import ./messages { AttemptNumber, Message, Step }
 import ./policy { Policy }
-import ./schedule { FollowUp, follow_up, is_late, is_overdue, starts_clock }
+import ./schedule { FollowUp, follow_up, is_late, is_overdue, starts_between, starts_clock }
 
 pub type Payment { attempts: Map<AttemptNumber, Attempt> = Map() }
 
@@ -304,7 +304,9 @@ fn summarize(
   claim if is_overdue(attempt, policy, now) { result.action == :escalate }
   claim every moment: Moment {
     if is_overdue(attempt, policy, moment) {
-      result.standing == :conflict or result.follow_up is some(next) and next.due_at() <= moment
+      result.standing == :conflict
+        or result.follow_up is some(next)
+          and (next.due_at() <= moment or starts_between(attempt, next.step, moment, now))
     }
   }
 

@@ -37,11 +37,24 @@ test "a reversal is advised once, and a retry when it has succeeded" {
   expect verdict(stuck + [reversal(:succeeded)]) == (:reversed, :retry, 2)
 }
 
-test "a reversal is advised until it has begun, but its clock runs from the first word about it" {
+test "a reversal is advised until it has begun, and its clock doesn't run before then" {
   asked = [debit(:succeeded), credit(:failed), reversal(:not_found, at: 10)]
   expect verdict(asked, now: 900) == (:reversal_due, :reverse, 1)
-  expect verdict(asked + [logged(:reversal, :requested, at: 900)], now: 900)
-    == (:reversal_unknown, :escalate, 1)
+
+  begun = asked[..] + [logged(:reversal, :requested, at: 900)]
+  expect verdict(begun, now: 900) == (:reversal_unknown, :wait, 1)
+  expect verdict(begun, now: 1079) == (:reversal_unknown, :inquire, 1)
+  expect verdict(begun, now: 1080) == (:reversal_unknown, :escalate, 1)
+}
+
+test "a start in the future can't keep a reversal from a person, and moves its deadline once" {
+  messages = [debit(:succeeded), credit(:failed), logged(:reversal, :requested, at: 500)]
+  expect follow_advice(messages, from: 10, until: 900) == 190
+  expect follow_advice(messages, from: each(400, 499), until: 900) == 680
+
+  asked = messages[..] + [logged(:reversal, :inquired, at: 10)]
+  expect verdict(asked, now: 499) == (:reversal_unknown, :escalate, 1)
+  expect verdict(asked, now: 500) == (:reversal_unknown, :wait, 1)
 }
 
 test "sending the retry uses it up" {
@@ -158,5 +171,18 @@ test "following the advice ends any payment, or brings it to a person, in the ta
   drawn: List<Drawn>,
   from: Minutes,
 ) {
-  expect follow_advice(drawn.map(one => one.message()), from, until: from + 180) is not none
+  // A reversal whose start passes meanwhile has the table's time from that start.
+  var latest_start = from
+  for attempt in 1..=3 {
+    signs = drawn.filter(
+      one => one.attempt == attempt
+        and one.step == :reversal
+        and one.event is not :inquired | :reported(_, :not_found)
+    )
+    if signs.map(one => one.at).min() is some(start) and start <= from + 180 {
+      latest_start = max(latest_start, start)
+    }
+  }
+
+  expect follow_advice(drawn.map(one => one.message()), from, until: latest_start + 180) is not none
 }

@@ -20,6 +20,14 @@ test "a reversal has its own clock" {
     == (503, 680)
 }
 
+test "a word about the reversal starts the debit's and the credit's clocks, though not its own" {
+  early = each(logged(:reversal, :inquired), logged(:reversal, :reported(:network, :not_found)))
+  messages = [early, debit(:pending, at: 10), logged(:reversal, :requested, at: 20)]
+  expect times(messages, :debit, now: 20) == (1, 60)
+  expect times(messages, :credit, now: 20) == (2, 120)
+  expect times(messages, :reversal, now: 20) == (23, 200)
+}
+
 test "an inquiry puts off the next one about its step, but not the escalation" {
   messages = [debit(:timeout), logged(:debit, :inquired, at: 7), debit(:pending, at: 8)]
   expect times(messages, :debit, now: 8) == (12, 60)

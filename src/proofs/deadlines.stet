@@ -2,7 +2,8 @@
 part of payments
 
 // Any one message sets a deadline, which no other message and no later run can put off. It may be
-// our own inquiry, which is how a step with no start gets one.
+// our own inquiry, which is how a step with no start gets one. But once a reversal's start has
+// passed, only a message which shows that it has begun sets one.
 pub proof fn silence_reaches_a_person(
   messages: [Message],
   message: Message,
@@ -12,6 +13,12 @@ pub proof fn silence_reaches_a_person(
 ) {
   require Payment.of(messages).assess(policy, now) returns _
   require messages.has(message), starts_clock(message.step, step)
+  require step != :reversal
+    or begins_reversal(message, message.attempt)
+    or every other in messages {
+      if begins_reversal(other, message.attempt) { other.at > now }
+    }
+
   require Payment.of(messages).attempt(message.attempt).awaits(policy, step)
   require now >= message.at + policy.for_step(step).escalate_after
   claim Payment.of(messages).assess(policy, now).action == :escalate
@@ -19,6 +26,7 @@ pub proof fn silence_reaches_a_person(
   spec payment = Payment.of(messages)
   spec attempt = payment.attempt(message.attempt)
   clock_has_started(messages, message)
+  reversal_starts_at_its_first_sign(messages, message.attempt)
   prove payment.attempts.get(message.attempt) == attempt
   prove is_late(attempt, step, policy, now)
 }
@@ -39,9 +47,16 @@ pub proof fn reversal_has_its_whole_time(
   require Payment.of(messages).assess(policy, now) returns _
   require Payment.of(messages).assess(policy, now).attempts.has(summary)
   require summary.standing == :reversal_unknown
+
   spec deadline = start.at + policy.reversal.escalate_after
   claim summary.follow_up is some(next) and next.escalate_at == deadline
   claim (summary.action == :escalate) == (now >= deadline)
+
+  spec payment = Payment.of(messages)
+  spec attempt = payment.attempt(summary.number)
+  reversal_starts_at_its_first_sign(messages, summary.number)
+  prove attempt.reversal.began_at == start.at
+  prove summary == summarize(summary.number, attempt, payment.is_paid_twice(policy), policy, now)
 }
 
 spec fn begins_reversal(message: Message, number: AttemptNumber) -> Bool {
@@ -82,18 +97,38 @@ pub proof fn no_attempt_is_forgotten(
   }
 
   if attempt.awaits(policy, step) {
-    at = messages.find_where(one => one.attempt == number and starts_clock(one.step, step)) else 0
+    at = messages.find_where(one => if step == :reversal {
+      begins_reversal(one, number)
+    } else {
+      one.attempt == number
+    }) else 0
+
     silence_reaches_a_person(messages, messages[at], step, policy, now)
   }
 }
 
 proof fn reversal_begins_with_a_message(messages: [Message], number: AttemptNumber) {
   claim if replayed(none, number, messages) is some(attempt) and attempt.reversal.has_begun() {
-    any message in messages { message.attempt == number and message.step == :reversal }
+    any message in messages { begins_reversal(message, number) }
   }
 
   if not messages.is_empty() {
     reversal_begins_with_a_message(messages[..messages.size - 1], number)
+  }
+}
+
+proof fn reversal_starts_at_its_first_sign(messages: [Message], number: AttemptNumber) {
+  spec began_at = (replayed(none, number, messages) else Attempt {}).reversal.began_at
+  claim every message in messages {
+    if begins_reversal(message, number) { began_at is some(start) and start <= message.at }
+  }
+
+  claim if began_at is some(start) {
+    any message in messages { begins_reversal(message, number) and message.at == start }
+  }
+
+  if not messages.is_empty() {
+    reversal_starts_at_its_first_sign(messages[..messages.size - 1], number)
   }
 }
 
