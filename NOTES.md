@@ -1,22 +1,10 @@
 # Notes
 
 ## Open questions about the spec
-- **May a reversed attempt be retried while its credit is still unknown?** The spec allows a retry
-  "only once" an attempt has failed or been reversed, and also says that silence isn't failure. If
-  the credit did land, a retry would pay the payee twice. So the retry also waits for an authority
-  to say that the credit failed.
 - **How does a person close a conflict?** The spec doesn't say, so no message does. A conflict stays
   escalated for good, and the person's ruling is kept outside this library.
-- **Should amounts be compared?** The spec speaks only of steps, so messages carry no amount, and a
-  partial credit or reversal can't be expressed.
-- **Should advice that nobody follows reach a person?** Today an owed reversal stays `reverse`, and a
-  missing attempt stays `inquire`, for years if need be. The alternative is a deadline for each, counted
-  from the payment's last message.
 - **May a failed reversal be tried again?** Today a later success is a conflict for good, because
   messages can't tell two tries apart. The alternative is to number reversals, as attempts are.
-- **Should a time in the future be refused?** Today an inquiry that's logged in Indian time but marked
-  `Z` holds back the next one by 5½ hours, so the step can reach a person with no further inquiry.
-  Refusing it would stop the whole run for one wrong clock.
 
 ## Rules that must always hold
 1. Silence is never failure. A timeout, a "not found" or the passing of time settles nothing.
@@ -55,7 +43,6 @@
   the overdue attempt that was due first.
 - Every message counts as evidence, even if it's dated after `now`. If a step has no message to count
   from that's dated `now` or earlier, an inquiry is due at once, and recording it starts the clock.
-- An inquiry that's dated in the future holds back later inquiries, but never the escalation.
 - In a file, a payment's id is printable ASCII with no spaces, and its case matters. Spaces around a
   cell and extra columns are ignored, but no two columns may have the same name.
 - A line break in a cell is an LF or a CR between its quotes, even at its edge. It's reported ahead of

@@ -33,9 +33,6 @@ No cell may hold a line break, in any column or the header of any file, since tw
 otherwise swallow the rows between them. The error gives the file and the line on which that row starts,
 and the library refuses such text too. A quoted cell may hold commas and doubled quotes.
 
-**Give it only files that are complete.** One that's cut between two rows can't be told from a whole one,
-and a lost report of a credit can allow a retry.
-
 **The table** ([example](example/table.csv)) has a row each for `debit`, `credit` and `reversal`.
 
 | Column | Meaning |
@@ -71,6 +68,18 @@ therefore move once, when the start passes,** even if it has been escalated by t
 | `reversed` | The credit failed, and the payer has the money back | `retry` |
 | `reversal_failed` | The credit failed, and so did the reversal | `escalate` |
 | `conflict` | Authoritative reports can't all be right, or two attempts both paid | `escalate` |
+
+## Limits
+
+- A reversed attempt isn't retried while its credit is unknown. If the credit did land, a retry would
+  pay the payee twice, so an authority has to say that it failed.
+- Messages have no amounts, so a partial credit or reversal can't be expressed.
+- An owed reversal stays `reverse`, however old, since a late report mustn't stop a refund. A missing
+  attempt stays `inquire` until the inquiry is recorded. Neither reaches a person if nobody acts on it.
+- A time in the future is accepted, and an inquiry dated so holds back the next one, though never the
+  escalation. One that's logged in Indian time but marked `Z` does that for 5½ hours.
+- A file that's cut between two rows can't be told from a whole one. A lost report of a credit can allow
+  a retry, so **give it only files that are complete.**
 
 [NOTES.md](NOTES.md) has the open questions and the finer rules.
 
