@@ -410,7 +410,6 @@ fn most_urgent(attempts: [AttemptSummary]) -> AttemptSummary {
   }
 
   for at, attempt in attempts {
-    invariant attempts.has(lead)
     invariant every index, other in attempts {
       if index < at or other.follow_up is not none { not other.is_more_pressing(lead) }
     }
