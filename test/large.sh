@@ -34,3 +34,17 @@ for verdict in 'paid done' 'reversal_due reverse' 'conflict escalate' 'credit_un
 done
 grep -qx "LONG failed retry: attempt $((count + 1)) may be sent" out
 test "$("$PROGRAM" table.csv messages.csv --now $now --json | wc -l)" -eq $((count + 1))
+
+# One payment whose attempts are all open, with quoted cells, and then a line break in its last row.
+awk -v count="$count" -v header="$header" 'BEGIN {
+  print header ",note"
+  for (i = 1; i <= count; i++) print "OPEN," i ",us,debit,requested,2027-01-07T10:00:00Z,\"a, b\""
+}' > open.csv
+test "$("$PROGRAM" table.csv open.csv --now $now | grep -c '^  also debit_unknown ')" = $((count - 1))
+
+printf 'OPEN,1,us,debit,requested,2027-01-07T10:00:00Z,"a\nb"\n' >> open.csv
+code=0
+"$PROGRAM" table.csv open.csv --now $now > out 2> err || code=$?
+test "$code" = 2
+test ! -s out
+grep -q "open.csv: line $((count + 2)): .*line break" err
