@@ -132,8 +132,9 @@ These hold for any table and any messages, for each call of the library that ret
 - A payment is `done` whenever one attempt is paid and the rest have ended, with no gap in the numbers.
 - A reversal that's owed is advised, unless the payment is escalated. If it fails, that's escalated.
 - Whatever the other attempts need, an attempt's own action is `reverse` exactly when it's owed a
-  reversal, and is `escalate` if its reversal has failed or its deadline has passed. The payment is never
-  `done` or retried while any attempt that's listed is open. Printing that advice is only tested.
+  reversal, and is `escalate` if an owed reversal has failed or its deadline has passed. The payment is
+  never `done` or retried while any attempt that's listed is open. The rest of an attempt's own advice,
+  and printing it, are only tested.
 - If the step that an attempt is waiting for stays unknown, the payment is escalated `escalate_after`
   from the step's start. For a debit or a credit, no other message and no later run puts that off.
 - Once a reversal's start has passed, and while it's the step that's unknown, its deadline is exactly
@@ -141,11 +142,12 @@ These hold for any table and any messages, for each call of the library that ret
   repeated. While the start is in the future, any message about the reversal sets a deadline.
 - Once every `escalate_after` has passed since an attempt's last message, the attempt is paid, has
   ended or is owed a reversal, or else the payment is escalated.
-- Nothing is escalated but a conflict, a failed reversal or a step that's past its deadline. That holds
-  until the year 20237, where Stet's times stop.
-- A `wait` ends in the future, no further off than the step's `escalate_after`, and no later than any
-  attempt's deadline.
-- A `wait` or an `inquire` names an attempt, the step that it's waiting for, and that step's authorities.
+- A payment is escalated only for a conflict, a failed reversal or a step that's past its deadline. That
+  holds until the year 20237, where Stet's times stop.
+- A payment's `wait` ends in the future, no further off than the step's `escalate_after`, and no later
+  than any attempt's deadline.
+- A payment's `wait` or `inquire` names an attempt, the step that it's waiting for, and that step's
+  authorities.
 - The ledger lists every payment that has a message, and no other.
 
 `Payment.assess` is also proved to end and never to panic, unless memory runs out.
@@ -157,11 +159,12 @@ advised. Likewise, a reversal that's owed is advised until it has begun, and isn
 
 ## What's only tested
 
-- When an inquiry is due, each attempt's findings and contradictions, and which attempt speaks for the
-  payment. These are compared with a slow model that gives one exact answer, on generated messages
-  and on every three attempts from a list that has each standing. It's proved that the ranking picks
-  one of the most urgent, and that none of those is due sooner. How it breaks other ties, and that an
-  escalation names the attempt that it picked, are only tested.
+- When an inquiry is due, each attempt's findings, contradictions and advice, and which attempt speaks
+  for the payment. These are compared with a slow model that gives one exact answer, on generated
+  messages, on every three attempts from a list that has each standing, and on every three messages
+  from a list about a reversal. It's proved that the ranking picks one of the most urgent, and that none
+  of those is due sooner. How it breaks other ties, and that an escalation names the attempt that it
+  picked, are only tested.
 - That a caller who follows the advice and records it is brought to a person or to an end, in the
   table's time, even if an attempt is missing or a message is dated in the future. If a reversal's start
   passes meanwhile, the time counts from then.
