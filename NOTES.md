@@ -1,26 +1,32 @@
 # Notes
 
 ## Open questions about the spec
-- **How does a person close a conflict?** The spec doesn't say, so no message does. A conflict stays
-  escalated for good, and the person's ruling is kept outside this library.
-- **May a failed reversal be tried again?** Today a later success is a conflict for good, because
-  messages can't tell two tries apart. The alternative is to number reversals, as attempts are.
+- **Should a reversal that fails after a `close` reopen the attempt?** Today it doesn't, since only
+  another contradiction does. So if two people close `paid_twice` while the refund is on its way, and
+  that refund then fails, only the JSON shows it.
 
 ## Rules that must always hold
 1. Silence is never failure. A timeout, a "not found" or the passing of time settles nothing.
 2. Nobody pays twice. Another attempt is allowed only when every earlier one is known to have failed
    or been reversed.
-3. Duplicate or reordered messages never change the result.
-4. Conflicting authoritative reports always go to a person, whatever arrives later.
-5. Only a participant that the table names for a step can settle that step.
+3. Duplicate or reordered messages or rulings never change the result.
+4. Conflicting authoritative reports always go to a person, whatever message arrives later. A ruling
+   covers only what it names, so any other conflict still does, even if it arrives after the ruling.
+5. Only a participant that the table names for a step can settle that step. Overruling one answer
+   never supplies the other.
 6. Nobody is refunded twice, or for a payment that arrived. A reversal is advised only when the debit
-   is known to have succeeded and the credit to have failed, and no reversal has begun.
+   is known to have succeeded and the credit to have failed, and no reversal has begun, even one whose
+   reports are overruled.
 7. No payment is forgotten. While its outcome is unknown, an inquiry or an escalation is always due.
 8. No row of an accepted file is passed over.
-9. The text names every attempt that's listed and isn't paid, failed or reversed, and never offers a
-   retry or says `done` while there is one.
+9. The text names every attempt that's listed and isn't paid, failed, reversed or closed, and never
+   offers a retry or says `done` while there is one.
 10. Once a reversal's start has passed, it gets the table's whole time from that start, and no more,
     whatever the order of the messages and however often they're repeated.
+11. One person alone changes no standing and no advice.
+12. While a `close` is in force, its attempt is never advised to be reversed, and its payment is never
+    retried.
+13. A ruling is refused unless it matches what the messages show before any ruling.
 
 ## Other rules
 - One authority's answer is enough. The library doesn't wait for the others, and if one of them
@@ -31,6 +37,11 @@
   listed against a refund or another attempt's credit. A contradiction says what was reported, and
   not which report is true.
 - A report from anyone else is hearsay. It's shown in the JSON, and is never a contradiction.
+- An overruled report still starts its step's clock, as any hearsay does.
+- A ruling's words are in lower case, with any number of spaces or tabs between them. A bad value
+  anywhere in the rulings is reported ahead of the first row that matches nothing.
+- The library checks a ruling once, against the messages so far and the table that's given with it. It
+  stays in force if the payment is later assessed under another table.
 - A failed debit ends an attempt without a report on the credit, unless the credit was requested or
   anyone called it succeeded, pending or timed out. Then an authority has to answer first.
 - A reversal has begun once it's requested, or anyone reports anything but `not_found` about it. A
@@ -49,4 +60,4 @@
   a bad value or a short row anywhere in that file. A quote that's never closed, a quote in the middle
   of a cell and a lone CR outside quotes each have an error of their own.
 - A file with no line end after its last row is refused if it stops in a `payment`, an `attempt`, the
-  `authorities` or a time zone such as `+05`, since that cell may have been cut short.
+  `authorities`, a ruling's `by` or a time zone such as `+05`, since that cell may have been cut short.
