@@ -130,7 +130,7 @@ pub spec fn Attempt.is_contradicted(self, policy: Policy) -> Bool {
     or (is_refunded and never_left)
 }
 
-pub spec fn Attempt.is_closed(self, policy: Policy) -> Bool {
+pub spec fn Attempt.is_retryable(self, policy: Policy) -> Bool {
   not @is_contradicted(policy)
     and if @knows(policy, :debit, :failed) {
       @knows(policy, :credit, :failed) or not @credit.may_have_moved()
@@ -178,7 +178,7 @@ pub spec fn Attempt.awaits(self, policy: Policy, step: Step) -> Bool {
 
 pub fn Attempt.standing(self, policy: Policy) -> Standing {
   claim (result == :conflict) == @is_contradicted(policy)
-  claim (result is :failed | :reversed) == @is_closed(policy)
+  claim (result is :failed | :reversed) == @is_retryable(policy)
   claim (result == :paid) == @is_paid(policy)
   claim (result == :reversal_due) == @is_refundable(policy)
   claim (result == :reversal_failed) == @is_stuck(policy)

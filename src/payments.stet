@@ -77,11 +77,12 @@ pub fn Payment.assess(self, policy: Policy, now: Moment) -> Assessment {
 
   // A retry needs every earlier attempt to be known to have failed, or to have been reversed.
   claim if result.action == :retry {
-    result.attempt >= 2 and every number in 1..result.attempt { @attempt(number).is_closed(policy) }
+    result.attempt >= 2
+      and every number in 1..result.attempt { @attempt(number).is_retryable(policy) }
   }
 
   // And nothing else holds a retry back.
-  claim if not @has_gap() and every _, attempt in @attempts { attempt.is_closed(policy) } {
+  claim if not @has_gap() and every _, attempt in @attempts { attempt.is_retryable(policy) } {
     result.action == :retry
   }
 
@@ -111,7 +112,7 @@ pub fn Payment.assess(self, policy: Policy, now: Moment) -> Assessment {
 
   // A payment is never let go while any attempt is unknown, or has money stuck.
   claim if result.action is :done | :retry {
-    every _, attempt in @attempts { attempt.is_paid(policy) or attempt.is_closed(policy) }
+    every _, attempt in @attempts { attempt.is_paid(policy) or attempt.is_retryable(policy) }
   }
 
   claim if result.action == :reverse { @attempt(result.attempt).is_refundable(policy) }
@@ -151,9 +152,9 @@ pub fn Payment.assess(self, policy: Policy, now: Moment) -> Assessment {
   // every deadline has passed.
   claim if result.action == :escalate and now < now + 1us { @needs_person(policy, now) }
 
-  claim if not @has_gap()
-      and not @needs_person(policy, now)
-      and every _, attempt in @attempts { attempt.is_paid(policy) or attempt.is_closed(policy) } {
+  claim if not @has_gap() and not @needs_person(policy, now) and every _, attempt in @attempts {
+    attempt.is_paid(policy) or attempt.is_retryable(policy)
+  } {
     result.action is :done | :retry
   }
 

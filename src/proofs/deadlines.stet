@@ -83,7 +83,7 @@ pub proof fn no_attempt_is_forgotten(
 
   spec attempt = Payment.of(messages).attempt(number)
   claim attempt.is_paid(policy)
-    or attempt.is_closed(policy)
+    or attempt.is_retryable(policy)
     or attempt.is_refundable(policy)
     or Payment.of(messages).assess(policy, now).action == :escalate
 
