@@ -30,6 +30,7 @@ pub type Step = messages.Step
 pub type Event = messages.Event
 pub type Participant = messages.Participant
 pub type Status = messages.Status
+pub type Answer = messages.Answer
 
 // What's advised, and the evidence for it.
 pub type Assessment = payments.Assessment
@@ -38,6 +39,7 @@ pub type Standing = attempts.Standing
 pub type FollowUp = schedule.FollowUp
 pub type AttemptSummary = payments.AttemptSummary
 pub type Contradiction = attempts.Contradiction
+pub type Report = attempts.Report
 pub type Findings = attempts.Findings
 pub type Finding = evidence.Finding
 pub type Attempt = attempts.Attempt

@@ -1,6 +1,6 @@
 // Where one attempt stands, given the evidence for its debit, its credit and its reversal.
 import ./evidence { Evidence, Finding }
-import ./messages { Message, Status, Step }
+import ./messages { Answer, Message, Participant, Status, Step }
 import ./policy { Policy }
 
 pub data Attempt {
@@ -10,6 +10,8 @@ pub data Attempt {
 }
 
 pub data Findings { debit: Finding, credit: Finding, reversal: Finding }
+
+pub data Report { from: Participant, step: Step, answer: Answer }
 
 pub type Standing =
   | debit_unknown
@@ -86,6 +88,21 @@ pub fn Attempt.findings(self, policy: Policy) -> Findings {
     credit: @credit.finding(policy.credit.authorities),
     reversal: @reversal.finding(policy.reversal.authorities),
   }
+}
+
+// Lists the authorities' answers by step and participant, whatever their order in the table.
+pub fn Attempt.reports(self, policy: Policy) -> List<Report> {
+  var reports = List<Report>()
+  for step in Step.all {
+    for from in Participant.all {
+      if not policy.for_step(step).authorities.has(from) { continue }
+      for answer in [Status.succeeded, Status.failed] {
+        if @evidence(step).has_report(from, answer) { reports.push(Report { from, step, answer }) }
+      }
+    }
+  }
+
+  reports
 }
 
 pub fn Attempt.is_credited(self, policy: Policy) -> Bool {

@@ -31,6 +31,7 @@ test "the example, however its files are ordered or repeated" with scenarios {
     P4 failed retry: attempt 2 may be sent
     P5 conflict escalate: a person must look at attempt 1
       attempt 1: the credit is reported as both succeeded and failed
+      attempt 1 reports: sending_bank debit succeeded, receiving_bank credit failed, settlement credit succeeded
     P6 debit_unknown wait: debit of attempt 1, ask sending_bank and settlement at 2027-01-07T10:10:30.000Z, escalate at 2027-01-07T12:09:00.000Z
     P7 debit_unknown escalate: a person must look at the debit of attempt 1, since 2027-01-07T09:00:00.000Z
     """
@@ -209,6 +210,7 @@ test "quoted commas and doubled quotes are read" with scenarios {
   expected = """
     P1 conflict escalate: a person must look at attempt 1
       attempt 1: the payee was credited, but the debit failed
+      attempt 1 reports: sending_bank debit failed, settlement credit succeeded
     """
   with_tool(() => {
     expect run_on([
@@ -223,6 +225,7 @@ test "a refund that's owed shows behind another attempt's conflict" with scenari
   expected = """
     P1 conflict escalate: a person must look at attempt 1
       attempt 1: the debit is reported as both succeeded and failed
+      attempt 1 reports: sending_bank debit failed, settlement debit succeeded
       also reversal_due reverse: return the debit of attempt 2 to the payer
     """
   with_tool(() => {

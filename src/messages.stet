@@ -7,6 +7,8 @@ pub type Step = debit | credit | reversal
 // Only `succeeded` and `failed` are answers. The others are ways of not knowing.
 pub type Status = succeeded | failed | pending | timeout | not_found
 
+pub type Answer = Status where it is :succeeded | :failed
+
 // A payment's attempts are numbered from 1, so that one which nobody has mentioned shows as a gap.
 pub type AttemptNumber = Int where it >= 1
 

@@ -1,6 +1,6 @@
 // Compares the library with a slow model that searches the raw messages for every fact.
 import random
-import ./attempts { Contradiction, Findings, Standing }
+import ./attempts { Contradiction, Findings, Report, Standing }
 import ./evidence { Finding }
 import ./messages { AttemptNumber, Event, Message, Participant, Status, Step }
 import ./output { as_text }
@@ -110,6 +110,19 @@ fn Story.contradictions(self, is_paid_twice: Bool) -> List<Contradiction> {
   found
 }
 
+fn Story.reports(self) -> List<Report> {
+  var found = List<Report>()
+  for message in @messages {
+    if message.event is :reported(from, answer)
+        and answer is :succeeded | :failed
+        and @timing(message.step).authorities.has(from) {
+      found.push_unique(Report { from, step: message.step, answer })
+    }
+  }
+
+  found.sorted_by(report => (Int(report.step), Int(report.from), report.answer == :failed))
+}
+
 fn shows_a_try(event: Event) -> Bool {
   event is :requested | :reported(_, :succeeded | :failed | :pending | :timeout)
 }
@@ -162,6 +175,7 @@ data Verdict {
   standing: Standing,
   findings: Findings,
   contradictions: List<Contradiction>,
+  reports: List<Report>,
   call: Call,
 }
 
@@ -184,7 +198,8 @@ fn Story.verdict(self, number: Int, is_paid_twice: Bool, now: Moment) -> Verdict
     :failed | :reversed => Call { action: :retry }
   }
 
-  Verdict { number, standing, findings, contradictions, call }
+  reports: List<Report> = if contradictions.is_empty() { [] } else { @reports() }
+  Verdict { number, standing, findings, contradictions, reports, call }
 }
 
 // Narrows the attempts down to the one that speaks for the payment, a rule at a time.
@@ -224,6 +239,7 @@ fn expect_agreement(messages: [Message], policy: Policy, now: Moment) {
     expect attempt.action == verdict.call.action
     expect attempt.findings == verdict.findings
     expect attempt.contradictions == verdict.contradictions
+    expect attempt.reports == verdict.reports
     expect attempt.follow_up == verdict.call.follow_up
   }
 
@@ -357,7 +373,8 @@ fn expect_nothing_hidden(messages: [Message], policy: Policy, now: Moment) {
   lead = lead_of(verdicts)
   others = open.filter(one => one.number != lead.number and one.standing != :conflict)
   expect text.ends_with(others.map(one => one.line("  also")).join(""))
-  expect text.lines().size == 1 + verdicts.sum(one => one.contradictions.size) + others.size
+  conflicts = verdicts.filter(one => one.standing == :conflict)
+  expect text.lines().size == 1 + conflicts.sum(one => one.contradictions.size + 1) + others.size
 }
 
 test "the text hides no attempt that's open, for any messages under any table" (

@@ -6,14 +6,19 @@ import ./messages { AttemptNumber, Participant, Status }
 import ./payments { Action, Assessment, AttemptSummary }
 import ./schedule { FollowUp }
 
-// One line for the payment, one for each contradiction, and one for each other attempt that needs
-// something.
+// One line for the payment, then each attempt's contradictions and who said what, and a line for
+// each other attempt that needs something.
 pub fn as_text(id: Str, assessment: Assessment) -> Text {
   lead = advice(assessment.action, assessment.attempt, assessment.follow_up)
   var text = "{id} {assessment.standing} {assessment.action}: {lead}\n"
   for attempt in assessment.attempts {
     for contradiction in attempt.contradictions {
       text.add("  attempt {attempt.number}: {contradiction.explanation}\n")
+    }
+
+    if not attempt.reports.is_empty() {
+      reports = attempt.reports.map(report => "{report.from} {report.step} {report.answer}")
+      text.add("  attempt {attempt.number} reports: {reports.join(", ")}\n")
     }
   }
 

@@ -68,7 +68,9 @@ test "the text lists every contradiction of every attempt" {
       attempt 1: the payer was refunded, but the debit failed
       attempt 1: the payee was credited, and the payer was refunded too
       attempt 1: the payee was credited by more than one attempt
+      attempt 1 reports: sending_bank debit failed, receiving_bank credit succeeded, sending_bank reversal succeeded
       attempt 3: the payee was credited by more than one attempt
+      attempt 3 reports: receiving_bank credit succeeded
       attempt 5: the debit is reported as both succeeded and failed
       attempt 5: the credit is reported as both succeeded and failed
       attempt 5: the reversal is reported as both succeeded and failed
@@ -76,9 +78,24 @@ test "the text lists every contradiction of every attempt" {
       attempt 5: the payer was refunded, but the debit failed
       attempt 5: the payee was credited, and the payer was refunded too
       attempt 5: the payee was credited by more than one attempt
+      attempt 5 reports: sending_bank debit succeeded, sending_bank debit failed, receiving_bank credit succeeded, receiving_bank credit failed, sending_bank reversal succeeded, sending_bank reversal failed
       also debit_unknown inquire: debit of attempt 4, ask sending_bank and settlement at 1970-01-01T00:00:00.000Z, escalate at 1970-01-01T01:00:00.000Z
     """
   expect as_text("P", assessed(messages, now: 0)) == "{expected}\n"
+}
+
+test "the reports leave out hearsay and silence, and don't follow the table's order" {
+  var policy = sample_policy()
+  policy.debit.authorities = [:settlement, :sending_bank, :settlement]
+  messages = [
+    said(:settlement, :debit, :succeeded),
+    said(:network, :debit, :succeeded),
+    said(:settlement, :reversal, :failed),
+    debit(:failed),
+    credit(:pending),
+  ]
+  expect as_text("P", Payment.of(messages).assess(policy, minute(0))).lines()[2]
+    == "  attempt 1 reports: sending_bank debit failed, settlement debit succeeded"
 }
 
 test "the JSON gives each attempt its own standing, follow-up and reports" {

@@ -1,7 +1,7 @@
 // One payment: all of its attempts together, and what to do about it next.
 part proofs/advice, proofs/contradictions, proofs/deadlines, proofs/order
 
-import ./attempts { Attempt, Contradiction, Findings, Standing }
+import ./attempts { Attempt, Contradiction, Findings, Report, Standing }
 import ./evidence { Evidence }
 import ./messages { AttemptNumber, Message, Step }
 import ./policy { Policy }
@@ -27,7 +27,8 @@ pub data AttemptSummary {
   evidence: Attempt,
   findings: Findings,
   contradictions: List<Contradiction>,
-  follow_up: FollowUp?,  // Present while a step's outcome is unknown.
+  reports: List<Report> = [],  // The authorities' answers, if there's a contradiction.
+  follow_up: FollowUp?,        // Present while a step's outcome is unknown.
 }
 
 pub data Assessment {
@@ -330,6 +331,7 @@ fn summarize(
     evidence: attempt,
     findings,
     contradictions,
+    reports: if standing == :conflict { attempt.reports(policy) } else { [] },
     follow_up: next,
   }
 }
