@@ -11,6 +11,7 @@ import ./src/messages
 import ./src/output
 import ./src/payments
 import ./src/policy
+import ./src/rulings
 import ./src/schedule
 
 pub type Ledger = ledger.Ledger
@@ -32,12 +33,19 @@ pub type Participant = messages.Participant
 pub type Status = messages.Status
 pub type Answer = messages.Answer
 
+// What people decide.
+pub type Vote = rulings.Vote
+pub type Ruling = rulings.Ruling
+pub type Person = rulings.Person
+pub type MatchesNothing = rulings.MatchesNothing
+
 // What's advised, and the evidence for it.
 pub type Assessment = payments.Assessment
 pub type Action = payments.Action
 pub type Standing = attempts.Standing
 pub type FollowUp = schedule.FollowUp
 pub type AttemptSummary = payments.AttemptSummary
+pub type RulingSummary = rulings.RulingSummary
 pub type Contradiction = attempts.Contradiction
 pub type Report = attempts.Report
 pub type Findings = attempts.Findings

@@ -2,6 +2,7 @@
 import ./evidence { Evidence, Finding }
 import ./messages { Answer, Message, Participant, Status, Step }
 import ./policy { Policy }
+import ./rulings { Ruling }
 
 pub data Attempt {
   debit: Evidence = Evidence.new(),
@@ -62,6 +63,22 @@ pub spec fn Attempt.after(self, message: Message) -> Attempt {
   }
 }
 
+// Whether the messages show what a ruling is about, leaving aside any ruling that's in force.
+pub fn Attempt.matches(self, ruling: Ruling, policy: Policy) -> Bool {
+  match ruling {
+    :overrule(from, step, answer) =>
+      policy.for_step(step).authorities.has(from) and @evidence(step).has_report(from, answer)
+  }
+}
+
+internal fn Attempt.enforce(edit self, ruling: Ruling) {
+  match ruling {
+    :overrule(from, :debit, answer) => @debit.overrule(from, answer)
+    :overrule(from, :credit, answer) => @credit.overrule(from, answer)
+    :overrule(from, :reversal, answer) => @reversal.overrule(from, answer)
+  }
+}
+
 // No later message clears a contradiction.
 pub proof fn conflict_stays(attempt: Attempt, message: Message, policy: Policy) {
   require attempt.is_contradicted(policy)
@@ -90,14 +107,14 @@ pub fn Attempt.findings(self, policy: Policy) -> Findings {
   }
 }
 
-// Lists the authorities' answers by step and participant, whatever their order in the table.
+// Lists the authorities' answers that stand, by step and participant, whatever the table's order.
 pub fn Attempt.reports(self, policy: Policy) -> List<Report> {
   var reports = List<Report>()
   for step in Step.all {
     for from in Participant.all {
       if not policy.for_step(step).authorities.has(from) { continue }
       for answer in [Status.succeeded, Status.failed] {
-        if @evidence(step).has_report(from, answer) { reports.push(Report { from, step, answer }) }
+        if @evidence(step).stands(from, answer) { reports.push(Report { from, step, answer }) }
       }
     }
   }
@@ -126,8 +143,10 @@ pub fn Findings.contradictions(self) -> List<Contradiction> {
 }
 
 // The words that the claims use. They go straight to the reports, and not through the findings.
-pub spec fn Attempt.knows(self, policy: Policy, step: Step, status: Status) -> Bool {
-  any from in policy.for_step(step).authorities { @evidence(step).has_report(from, status) }
+pub spec fn Attempt.knows(self, policy: Policy, step: Step, answer: Answer) -> Bool {
+  any from in policy.for_step(step).authorities {
+    @evidence(step).has_report(from, answer) and not @evidence(step).is_overruled(from, answer)
+  }
 }
 
 pub spec fn Attempt.is_disputed(self, policy: Policy, step: Step) -> Bool {

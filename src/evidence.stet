@@ -2,7 +2,7 @@
 //
 // Evidence keeps only which things were said, the earliest time, when the step began and the latest
 // inquiry. None of those depends on the order of the messages or on how often one was repeated.
-import ./messages { Event, Participant, Status }
+import ./messages { Answer, Event, Participant, Status }
 
 // What the authorities on a step have established.
 pub type Finding = unknown | succeeded | failed | disputed
@@ -16,7 +16,8 @@ pub fn Finding.says_failed(self) -> Bool { self is :failed | :disputed }
 type Statuses = [Bool; 5]
 
 pub type Evidence {
-  reports: [Statuses; 4] = [[false; 5]; 4],  // Indexed by Participant.
+  reports: [Statuses; 4] = [[false; 5]; 4],     // Indexed by Participant.
+  overruled: [[Bool; 2]; 4] = [[false; 2]; 4],  // Indexed by Participant, and then by Answer.
   pub readonly was_requested: Bool = false,
   pub readonly first_heard: Moment? = none,
   pub readonly began_at: Moment? = none,  // The earliest message that shows the step was tried.
@@ -33,6 +34,20 @@ pub fn Evidence.new() -> Evidence {
 
 pub fn Evidence.has_report(self, from: Participant, status: Status) -> Bool {
   @reports[Int(from)][Int(status)]
+}
+
+pub fn Evidence.is_overruled(self, from: Participant, answer: Answer) -> Bool {
+  @overruled[Int(from)][Int(answer)]
+}
+
+// Whether this answer was given, and hasn't been overruled.
+pub fn Evidence.stands(self, from: Participant, answer: Answer) -> Bool {
+  @has_report(from, answer) and not @is_overruled(from, answer)
+}
+
+// The report is kept, since as hearsay it's still a sign that the step was tried.
+internal fn Evidence.overrule(edit self, from: Participant, answer: Answer) {
+  @overruled[Int(from)][Int(answer)] = true
 }
 
 pub fn Evidence.record(edit self, event: Event, at: Moment) {
@@ -67,12 +82,11 @@ pub fn Evidence.after(self, event: Event, at: Moment) -> Evidence {
 
 pub fn Evidence.finding(self, authorities: [Participant]) -> Finding {
   // Only an authority's definite answer counts, and neither answer outranks the other.
-  claim (result is :succeeded | :disputed)
-    == any from in authorities { @has_report(from, :succeeded) }
-  claim (result is :failed | :disputed) == any from in authorities { @has_report(from, :failed) }
+  claim (result is :succeeded | :disputed) == any from in authorities { @stands(from, :succeeded) }
+  claim (result is :failed | :disputed) == any from in authorities { @stands(from, :failed) }
 
-  has_succeeded = authorities.any(from => @has_report(from, :succeeded))
-  has_failed = authorities.any(from => @has_report(from, :failed))
+  has_succeeded = authorities.any(from => @stands(from, :succeeded))
+  has_failed = authorities.any(from => @stands(from, :failed))
   match (has_succeeded, has_failed) {
     (false, false) => :unknown
     (true, false) => :succeeded

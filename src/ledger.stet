@@ -2,6 +2,7 @@
 import ./messages { AttemptNumber, Message }
 import ./payments { Assessment, Payment }
 import ./policy { Policy }
+import ./rulings { MatchesNothing, Vote }
 
 pub type PaymentId = Text where not it.is_empty()
 
@@ -31,6 +32,14 @@ pub fn Ledger.record(edit self, id: PaymentId, message: Message) {
   claim every other: PaymentId { @has(other) == (other == id or (old self).has(other)) }
 
   @payments.get_or_insert(id, Payment.new()).record(message)
+}
+
+// Votes may come in any order, and any number of times, but only after the messages that they're
+// about. To withdraw one, build the ledger again without it.
+pub fn Ledger.rule(edit self, id: PaymentId, vote: Vote, policy: Policy) fails MatchesNothing {
+  edit payment = @payments.get(id)
+    else fail MatchesNothing { attempt: vote.attempt, ruling: vote.ruling }
+  payment.rule(vote, policy)
 }
 
 // Lists the payments that have a message, sorted so that the order of arrival doesn't show.

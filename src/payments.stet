@@ -5,9 +5,10 @@ import ./attempts { Attempt, Contradiction, Findings, Report, Standing }
 import ./evidence { Evidence }
 import ./messages { AttemptNumber, Message, Step }
 import ./policy { Policy }
+import ./rulings { MatchesNothing, RulingSummary, Vote, Votes }
 import ./schedule { FollowUp, follow_up, is_late, is_overdue, starts_between, starts_clock }
 
-pub type Payment { attempts: Map<AttemptNumber, Attempt> = Map() }
+pub type Payment { attempts: Map<AttemptNumber, Attempt> = Map(), votes: Votes = Votes.new() }
 
 // When attempts call for different actions, the payment takes the most urgent. So `retry`, which is
 // the least urgent, needs every attempt to agree.
@@ -37,6 +38,7 @@ pub data Assessment {
   attempt: AttemptNumber,  // The attempt that the action is for. For `retry`, that's the new one.
   follow_up: FollowUp?,
   attempts: List<AttemptSummary>,
+  rulings: List<RulingSummary> = [],  // By attempt, and then alphabetically.
 }
 
 pub fn Payment.new() -> Payment { Payment {} }
@@ -59,6 +61,19 @@ pub fn Payment.record(edit self, message: Message) {
   }
 
   @attempts.get_or_insert(message.attempt, Attempt {}).record(message)
+}
+
+// A ruling has to match the messages so far, so that a slip can't hide a report that's yet to come.
+pub fn Payment.rule(edit self, vote: Vote, policy: Policy) fails MatchesNothing {
+  if not @attempt(vote.attempt).matches(vote.ruling, policy) {
+    fail MatchesNothing { attempt: vote.attempt, ruling: vote.ruling }
+  }
+
+  @votes.add(vote)
+  if @votes.is_in_force(vote.attempt, vote.ruling) {
+    edit attempt = @attempts.get(vote.attempt) else panic("an attempt that matches has a message")
+    attempt.enforce(vote.ruling)
+  }
 }
 
 // What the attempt with this number becomes after a message, which may be about another attempt.
@@ -198,6 +213,7 @@ pub fn Payment.assess(self, policy: Policy, now: Moment) -> Assessment {
     attempt: if action == :retry { @first_unused() } else { lead.number },
     follow_up: lead.follow_up,
     attempts,
+    rulings: @votes.summaries(),
   }
 }
 

@@ -1,6 +1,7 @@
 // A table, and short ways to write messages, for the tests of several modules.
 import ./messages { AttemptNumber, Event, Message, Participant, Status, Step }
 import ./policy { Policy, StepPolicy }
+import ./rulings { Ruling, Vote }
 
 pub fn sample_policy() -> Policy {
   Policy {
@@ -52,6 +53,11 @@ pub fn credit(status: Status, at: Int = 0, attempt: AttemptNumber = 1) -> Messag
 
 pub fn reversal(status: Status, at: Int = 0, attempt: AttemptNumber = 1) -> Message {
   said(:sending_bank, :reversal, status, at, attempt)
+}
+
+// The votes that put a ruling in force.
+pub fn agreed(ruling: Ruling, attempt: AttemptNumber = 1) -> List<Vote> {
+  [Vote { attempt, ruling, by: "op1" }, Vote { attempt, ruling, by: "op2" }]
 }
 
 // A generated message. There are few attempts and times, so that messages often meet and tie.

@@ -1,0 +1,66 @@
+// What people can decide about an attempt, and who has decided it.
+import ./messages { Answer, AttemptNumber, Participant, Step }
+
+pub type Ruling =
+  | overrule(Participant, Step, Answer)  // That authority's answer was wrong.
+
+Ruling is Shown {
+  fn text(self) -> Text {
+    match self {
+      :overrule(from, step, answer) => "overrule {from} {step} {answer}"
+    }
+  }
+}
+
+// With a space or a hidden character in a name, one person could pass for two.
+pub type Person = Text where not it.is_empty() and it.bytes.all(byte => byte is '!'..='~')
+
+// One person makes a ruling on one of a payment's attempts. The case of `by` doesn't matter.
+pub data Vote { attempt: AttemptNumber, ruling: Ruling, by: Person }
+
+// The ruling is about something that the messages don't show.
+pub data MatchesNothing { attempt: AttemptNumber, ruling: Ruling }
+
+MatchesNothing is Shown {
+  fn text(self) -> Text {
+    "\"{@ruling}\" matches nothing in the messages about attempt {@attempt}"
+  }
+}
+
+pub data RulingSummary {
+  attempt: AttemptNumber,
+  ruling: Ruling,
+  by: List<Text>,  // In lower case, and sorted.
+  is_in_force: Bool,
+}
+
+// Who has made each ruling on one payment.
+pub type Votes { names: Map<(AttemptNumber, Ruling), Set<Text>> = Map() }
+
+pub fn Votes.new() -> Votes { Votes {} }
+
+pub fn Votes.add(edit self, vote: Vote) {
+  @names.get_or_insert((vote.attempt, vote.ruling), Set()).add(vote.by.lower_ascii())
+}
+
+// A ruling moves money, so it takes two people.
+pub fn Votes.is_in_force(self, attempt: AttemptNumber, ruling: Ruling) -> Bool {
+  @names.get((attempt, ruling)) is some(names) and names.size >= 2
+}
+
+// Lists the distinct rulings by attempt, and then alphabetically.
+pub fn Votes.summaries(self) -> List<RulingSummary> {
+  var summaries = List<RulingSummary>()
+  for (attempt, ruling), names in @names {
+    by = names.keys().sorted()
+    summaries.push(RulingSummary {
+      attempt,
+      ruling,
+      by,
+      is_in_force: @is_in_force(attempt, ruling),
+    })
+  }
+
+  summaries.sort_by(summary => (summary.attempt, summary.ruling.text()))
+  summaries
+}
