@@ -36,6 +36,7 @@ pub type Answer = messages.Answer
 // What people decide.
 pub type Vote = rulings.Vote
 pub type Ruling = rulings.Ruling
+pub type Trouble = rulings.Trouble
 pub type Person = rulings.Person
 pub type MatchesNothing = rulings.MatchesNothing
 

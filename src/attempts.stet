@@ -2,12 +2,13 @@
 import ./evidence { Evidence, Finding }
 import ./messages { Answer, Message, Participant, Status, Step }
 import ./policy { Policy }
-import ./rulings { Ruling }
+import ./rulings { Ruling, Trouble }
 
 pub data Attempt {
   debit: Evidence = Evidence.new(),
   credit: Evidence = Evidence.new(),
   reversal: Evidence = Evidence.new(),
+  closed: [Bool; 5] = [false; 5],  // Whether a `close` is in force, indexed by Trouble.
 }
 
 pub data Findings { debit: Finding, credit: Finding, reversal: Finding }
@@ -23,6 +24,7 @@ pub type Standing =
   | paid
   | failed    // The payer wasn't debited.
   | reversed  // The payee wasn't credited, and the payer has the money back.
+  | closed    // Two people say that it was put right by hand.
   | conflict
 
 // The ways in which authoritative reports can't all be right.
@@ -63,11 +65,27 @@ pub spec fn Attempt.after(self, message: Message) -> Attempt {
   }
 }
 
-// Whether the messages show what a ruling is about, leaving aside any ruling that's in force.
-pub fn Attempt.matches(self, ruling: Ruling, policy: Policy) -> Bool {
+// Whether the messages show what a ruling is about, leaving aside any ruling that's in force. For
+// `paid_twice`, that's only this attempt's half.
+internal fn Attempt.matches(self, ruling: Ruling, policy: Policy) -> Bool {
+  found = @before_rulings().findings(policy)
   match ruling {
     :overrule(from, step, answer) =>
       policy.for_step(step).authorities.has(from) and @evidence(step).has_report(from, answer)
+    :close(trouble) => match trouble.contradiction {
+      some(:paid_twice) => found.credit.says_succeeded()
+      some(contradiction) => found.shows(contradiction)
+      none =>
+        found.debit.says_succeeded() and found.credit.says_failed() and found.reversal.says_failed()
+    }
+  }
+}
+
+pub fn Attempt.before_rulings(self) -> Attempt {
+  Attempt {
+    debit: @debit.before_rulings(),
+    credit: @credit.before_rulings(),
+    reversal: @reversal.before_rulings(),
   }
 }
 
@@ -76,8 +94,13 @@ internal fn Attempt.enforce(edit self, ruling: Ruling) {
     :overrule(from, :debit, answer) => @debit.overrule(from, answer)
     :overrule(from, :credit, answer) => @credit.overrule(from, answer)
     :overrule(from, :reversal, answer) => @reversal.overrule(from, answer)
+    :close(trouble) => @closed[Int(trouble)] = true
   }
 }
+
+pub fn Attempt.has_close(self, trouble: Trouble) -> Bool { @closed[Int(trouble)] }
+
+pub fn Attempt.has_any_close(self) -> Bool { Trouble.all.any(trouble => @has_close(trouble)) }
 
 // No later message clears a contradiction.
 pub proof fn conflict_stays(attempt: Attempt, message: Message, policy: Policy) {
@@ -87,8 +110,8 @@ pub proof fn conflict_stays(attempt: Attempt, message: Message, policy: Policy) 
 
 // Nor does one contradiction hide another, so one more report never tells a person less.
 pub proof fn contradictions_stay(attempt: Attempt, message: Message, policy: Policy) {
-  claim every contradiction in attempt.findings(policy).contradictions() {
-    attempt.after(message).findings(policy).contradictions().has(contradiction)
+  claim every contradiction in attempt.contradictions(policy) {
+    attempt.after(message).contradictions(policy).has(contradiction)
   }
 }
 
@@ -138,6 +161,19 @@ pub fn Findings.shows(self, contradiction: Contradiction) -> Bool {
   }
 }
 
+fn Attempt.lists(self, findings: Findings, contradiction: Contradiction) -> Bool {
+  findings.shows(contradiction)
+    and not Trouble.all.any(
+      trouble => trouble.contradiction == contradiction and @has_close(trouble)
+    )
+}
+
+pub fn Attempt.contradictions(self, policy: Policy) -> List<Contradiction> {
+  findings = @findings(policy)
+  Contradiction.all.filter(contradiction => @lists(findings, contradiction))
+}
+
+// These include any that are closed, since a `close` changes no finding.
 pub fn Findings.contradictions(self) -> List<Contradiction> {
   Contradiction.all.filter(contradiction => @shows(contradiction))
 }
@@ -153,7 +189,8 @@ pub spec fn Attempt.is_disputed(self, policy: Policy, step: Step) -> Bool {
   @knows(policy, step, :succeeded) and @knows(policy, step, :failed)
 }
 
-// The money is with the payee, went back to the payer, or never left. At most one can be so.
+// The money is with the payee, went back to the payer, or never left. At most one can be so,
+// unless people have closed that very pair.
 pub spec fn Attempt.is_contradicted(self, policy: Policy) -> Bool {
   is_credited = @knows(policy, :credit, :succeeded)
   is_refunded = @knows(policy, :reversal, :succeeded)
@@ -161,13 +198,22 @@ pub spec fn Attempt.is_contradicted(self, policy: Policy) -> Bool {
   @is_disputed(policy, :debit)
     or @is_disputed(policy, :credit)
     or @is_disputed(policy, :reversal)
-    or (is_credited and is_refunded)
-    or (is_credited and never_left)
-    or (is_refunded and never_left)
+    or (is_credited and is_refunded and not @has_close(:credited_and_reversed))
+    or (is_credited and never_left and not @has_close(:credited_without_debit))
+    or (is_refunded and never_left and not @has_close(:reversed_without_debit))
+}
+
+pub spec fn Attempt.is_closed(self, policy: Policy) -> Bool {
+  @has_any_close() and not @is_contradicted(policy)
+}
+
+// Whether the standing follows from the answers alone.
+pub spec fn Attempt.is_ordinary(self, policy: Policy) -> Bool {
+  not @has_any_close() and not @is_contradicted(policy)
 }
 
 pub spec fn Attempt.is_retryable(self, policy: Policy) -> Bool {
-  not @is_contradicted(policy)
+  @is_ordinary(policy)
     and if @knows(policy, :debit, :failed) {
       @knows(policy, :credit, :failed) or not @credit.may_have_moved()
     } else {
@@ -176,21 +222,25 @@ pub spec fn Attempt.is_retryable(self, policy: Policy) -> Bool {
 }
 
 pub spec fn Attempt.is_paid(self, policy: Policy) -> Bool {
-  not @is_contradicted(policy)
+  @is_ordinary(policy)
     and @knows(policy, :debit, :succeeded)
     and @knows(policy, :credit, :succeeded)
     and (@knows(policy, :reversal, :failed) or not @reversal.has_begun())
 }
 
+pub spec fn Attempt.has_ended(self, policy: Policy) -> Bool {
+  @is_paid(policy) or @is_retryable(policy) or @is_closed(policy)
+}
+
 pub spec fn Attempt.is_refundable(self, policy: Policy) -> Bool {
-  not @is_contradicted(policy)
+  @is_ordinary(policy)
     and @knows(policy, :debit, :succeeded)
     and @knows(policy, :credit, :failed)
     and not @reversal.has_begun()
 }
 
 pub spec fn Attempt.is_stuck(self, policy: Policy) -> Bool {
-  not @is_contradicted(policy)
+  @is_ordinary(policy)
     and @knows(policy, :debit, :succeeded)
     and @knows(policy, :credit, :failed)
     and @knows(policy, :reversal, :failed)
@@ -204,7 +254,7 @@ pub spec fn Attempt.is_answered(self, policy: Policy, step: Step) -> Bool {
 pub spec fn Attempt.awaits(self, policy: Policy, step: Step) -> Bool {
   is_debited = @knows(policy, :debit, :succeeded)
   is_refunded = @knows(policy, :reversal, :succeeded)
-  not @is_contradicted(policy) and not @is_answered(policy, step) and match step {
+  @is_ordinary(policy) and not @is_answered(policy, step) and match step {
     :debit => not is_refunded
     :credit =>
       is_debited or is_refunded or @knows(policy, :debit, :failed) and @credit.may_have_moved()
@@ -214,6 +264,7 @@ pub spec fn Attempt.awaits(self, policy: Policy, step: Step) -> Bool {
 
 pub fn Attempt.standing(self, policy: Policy) -> Standing {
   claim (result == :conflict) == @is_contradicted(policy)
+  claim (result == :closed) == @is_closed(policy)
   claim (result is :failed | :reversed) == @is_retryable(policy)
   claim (result == :paid) == @is_paid(policy)
   claim (result == :reversal_due) == @is_refundable(policy)
@@ -223,7 +274,8 @@ pub fn Attempt.standing(self, policy: Policy) -> Standing {
   claim (result == :reversal_unknown) == @awaits(policy, :reversal)
 
   findings = @findings(policy)
-  if Contradiction.all.any(contradiction => findings.shows(contradiction)) { return :conflict }
+  if Contradiction.all.any(contradiction => @lists(findings, contradiction)) { return :conflict }
+  if @has_any_close() { return :closed }
 
   // Hearsay settles nothing, but a sign that money is moving keeps the attempt open until an
   // authority answers.

@@ -13,6 +13,7 @@ fn standing_after(messages: [Message]) -> Standing {
 fn expect_conflict(messages: [Message], contradiction: Contradiction) {
   expect standing_after(messages) == :conflict
   expect attempt_after(messages).findings(sample_policy()).contradictions() == [contradiction]
+  expect attempt_after(messages).contradictions(sample_policy()) == [contradiction]
 }
 
 test "a payment goes from unknown to paid" {

@@ -50,6 +50,8 @@ internal fn Evidence.overrule(edit self, from: Participant, answer: Answer) {
   @overruled[Int(from)][Int(answer)] = true
 }
 
+pub fn Evidence.before_rulings(self) -> Evidence { Evidence { ..self, overruled: [[false; 2]; 4] } }
+
 pub fn Evidence.record(edit self, event: Event, at: Moment) {
   // A message adds its own report and no other, and no report is ever dropped.
   claim every from: Participant {

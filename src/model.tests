@@ -194,7 +194,7 @@ fn Story.verdict(self, number: Int, is_paid_twice: Bool, now: Moment) -> Verdict
     :reversal_unknown => @chase(:reversal, now)
     :conflict | :reversal_failed => Call { action: :escalate }
     :reversal_due => Call { action: :reverse }
-    :paid => Call { action: :done }
+    :paid | :closed => Call { action: :done }
     :failed | :reversed => Call { action: :retry }
   }
 

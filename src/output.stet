@@ -1,6 +1,7 @@
 // Writes an assessment for a person or a program to read.
 import json { Json }
 import time
+import ./attempts { Standing }
 import ./evidence { Evidence, Finding }
 import ./messages { AttemptNumber, Participant, Status }
 import ./payments { Action, Assessment, AttemptSummary }
@@ -9,7 +10,7 @@ import ./schedule { FollowUp }
 // One line for the payment, then each attempt's contradictions and who said what, and a line for
 // each other attempt that needs something.
 pub fn as_text(id: Str, assessment: Assessment) -> Text {
-  lead = advice(assessment.action, assessment.attempt, assessment.follow_up)
+  lead = advice(assessment.standing, assessment.action, assessment.attempt, assessment.follow_up)
   var text = "{id} {assessment.standing} {assessment.action}: {lead}\n"
   for attempt in assessment.attempts {
     for contradiction in attempt.contradictions {
@@ -25,20 +26,21 @@ pub fn as_text(id: Str, assessment: Assessment) -> Text {
   for attempt in assessment.attempts {
     // An attempt that's in conflict has been named above, with its contradictions.
     if attempt.number == assessment.attempt
-        or attempt.standing is :paid | :failed | :reversed | :conflict {
+        or attempt.standing is :paid | :failed | :reversed | :closed | :conflict {
       continue
     }
 
-    own = advice(attempt.action, attempt.number, attempt.follow_up)
+    own = advice(attempt.standing, attempt.action, attempt.number, attempt.follow_up)
     text.add("  also {attempt.standing} {attempt.action}: {own}\n")
   }
 
   text
 }
 
-fn advice(action: Action, number: AttemptNumber, follow_up: FollowUp?) -> Text {
+fn advice(standing: Standing, action: Action, number: AttemptNumber, follow_up: FollowUp?) -> Text {
   attempt = "attempt {number}"
   match (action, follow_up) {
+    (:done, _) if standing == :closed => "{attempt} was put right by hand"
     (:done, _) => "{attempt} reached the payee"
     (:retry, _) => "{attempt} may be sent"
     (:reverse, _) => "return the debit of {attempt} to the payer"

@@ -5,7 +5,7 @@ import ./attempts { Attempt, Contradiction, Findings, Report, Standing }
 import ./evidence { Evidence }
 import ./messages { AttemptNumber, Message, Step }
 import ./policy { Policy }
-import ./rulings { MatchesNothing, RulingSummary, Vote, Votes }
+import ./rulings { MatchesNothing, Ruling, RulingSummary, Vote, Votes }
 import ./schedule { FollowUp, follow_up, is_late, is_overdue, starts_between, starts_clock }
 
 pub type Payment { attempts: Map<AttemptNumber, Attempt> = Map(), votes: Votes = Votes.new() }
@@ -65,7 +65,7 @@ pub fn Payment.record(edit self, message: Message) {
 
 // A ruling has to match the messages so far, so that a slip can't hide a report that's yet to come.
 pub fn Payment.rule(edit self, vote: Vote, policy: Policy) fails MatchesNothing {
-  if not @attempt(vote.attempt).matches(vote.ruling, policy) {
+  if not @matches(vote.attempt, vote.ruling, policy) {
     fail MatchesNothing { attempt: vote.attempt, ruling: vote.ruling }
   }
 
@@ -74,6 +74,12 @@ pub fn Payment.rule(edit self, vote: Vote, policy: Policy) fails MatchesNothing 
     edit attempt = @attempts.get(vote.attempt) else panic("an attempt that matches has a message")
     attempt.enforce(vote.ruling)
   }
+}
+
+fn Payment.matches(self, number: AttemptNumber, ruling: Ruling, policy: Policy) -> Bool {
+  if not @attempt(number).matches(ruling, policy) { return false }
+  ruling != :close(:paid_twice)
+    or @attempts.any((other, attempt) => other != number and attempt.matches(ruling, policy))
 }
 
 // What the attempt with this number becomes after a message, which may be about another attempt.
@@ -115,12 +121,13 @@ pub fn Payment.assess(self, policy: Policy, now: Moment) -> Assessment {
     result.standing == :conflict and result.action == :escalate
   }
 
-  // So do two attempts that both paid.
+  // So do two attempts that both paid, until that's closed on each of them.
   claim every first, one in @attempts {
     every second, other in @attempts {
       if first != second
           and one.knows(policy, :credit, :succeeded)
-          and other.knows(policy, :credit, :succeeded) {
+          and other.knows(policy, :credit, :succeeded)
+          and not one.has_close(:paid_twice) {
         result.standing == :conflict and result.action == :escalate
       }
     }
@@ -128,16 +135,17 @@ pub fn Payment.assess(self, policy: Policy, now: Moment) -> Assessment {
 
   // A payment is never let go while any attempt is unknown, or has money stuck.
   claim if result.action is :done | :retry {
-    every _, attempt in @attempts { attempt.is_paid(policy) or attempt.is_retryable(policy) }
+    every _, attempt in @attempts { attempt.has_ended(policy) }
   }
 
   claim if result.action == :reverse { @attempt(result.attempt).is_refundable(policy) }
 
-  claim if result.action == :done { @attempt(result.attempt).is_paid(policy) }
+  claim if result.standing == :paid { @attempt(result.attempt).is_paid(policy) }
+  claim if result.standing == :closed { @attempt(result.attempt).is_closed(policy) }
 
   // People act on the standing too, so it never calls a payment failed or paid any sooner.
   claim (result.standing is :failed | :reversed) == (result.action == :retry)
-  claim (result.standing == :paid) == (result.action == :done)
+  claim (result.standing is :paid | :closed) == (result.action == :done)
 
   claim if result.action == :wait {
     result.follow_up is some(next)
@@ -168,9 +176,9 @@ pub fn Payment.assess(self, policy: Policy, now: Moment) -> Assessment {
   // every deadline has passed.
   claim if result.action == :escalate and now < now + 1us { @needs_person(policy, now) }
 
-  claim if not @has_gap() and not @needs_person(policy, now) and every _, attempt in @attempts {
-    attempt.is_paid(policy) or attempt.is_retryable(policy)
-  } {
+  claim if not @has_gap()
+      and not @needs_person(policy, now)
+      and every _, attempt in @attempts { attempt.has_ended(policy) } {
     result.action is :done | :retry
   }
 
@@ -197,7 +205,9 @@ pub fn Payment.assess(self, policy: Policy, now: Moment) -> Assessment {
 
   // And so does this, which follows from it.
   prove if action is :done | :retry {
-    every _, attempt in @attempts { attempt.standing(policy) is :paid | :failed | :reversed }
+    every _, attempt in @attempts {
+      attempt.standing(policy) is :paid | :failed | :reversed | :closed
+    }
   }
 
   // The first missing attempt is unknown, so a payment with a gap is never finished.
@@ -218,8 +228,11 @@ pub fn Payment.assess(self, policy: Policy, now: Moment) -> Assessment {
 }
 
 spec fn Payment.needs_person(self, policy: Policy, now: Moment) -> Bool {
-  @is_paid_twice(policy) or any _, attempt in @attempts {
-    attempt.is_contradicted(policy) or attempt.is_stuck(policy) or is_overdue(attempt, policy, now)
+  any _, attempt in @attempts {
+    lists_paid_twice(attempt, @is_paid_twice(policy), policy)
+      or attempt.is_contradicted(policy)
+      or attempt.is_stuck(policy)
+      or is_overdue(attempt, policy, now)
   }
 }
 
@@ -308,7 +321,7 @@ fn summarize(
 ) -> AttemptSummary {
   claim result.number == number
   claim result.standing
-    == if is_paid_twice and attempt.is_credited(policy) {
+    == if lists_paid_twice(attempt, is_paid_twice, policy) {
       :conflict
     } else {
       attempt.standing(policy)
@@ -332,9 +345,8 @@ fn summarize(
     is_overdue(attempt, policy, now)
   }
 
-  findings = attempt.findings(policy)
-  var standing = attempt.standing(policy), contradictions = findings.contradictions()
-  if is_paid_twice and attempt.is_credited(policy) {
+  var standing = attempt.standing(policy), contradictions = attempt.contradictions(policy)
+  if lists_paid_twice(attempt, is_paid_twice, policy) {
     standing = :conflict
     contradictions.push(:paid_twice)
   }
@@ -345,11 +357,15 @@ fn summarize(
     standing,
     action: action_for(standing, next, now),
     evidence: attempt,
-    findings,
+    findings: attempt.findings(policy),
     contradictions,
     reports: if standing == :conflict { attempt.reports(policy) } else { [] },
     follow_up: next,
   }
+}
+
+fn lists_paid_twice(attempt: Attempt, is_paid_twice: Bool, policy: Policy) -> Bool {
+  is_paid_twice and attempt.is_credited(policy) and not attempt.has_close(:paid_twice)
 }
 
 table unknown_step(standing: Standing) -> Step? {
@@ -363,7 +379,7 @@ fn action_for(standing: Standing, chase: FollowUp?, now: Moment) -> Action {
   match standing {
     :conflict | :reversal_failed => :escalate
     :reversal_due => :reverse
-    :paid => :done
+    :paid | :closed => :done
     :failed | :reversed => :retry
     :debit_unknown | :credit_unknown | :reversal_unknown => {
       next = chase else panic("an unknown step has a follow-up")

@@ -1,13 +1,25 @@
 // What people can decide about an attempt, and who has decided it.
+import ./attempts { Contradiction }
 import ./messages { Answer, AttemptNumber, Participant, Step }
+
+// A disputed step isn't among these, since only one of its answers can really have happened.
+pub table Trouble        | contradiction: Contradiction? {
+  paid_twice             | :paid_twice
+  credited_and_reversed  | :credited_and_reversed
+  credited_without_debit | :credited_without_debit
+  reversed_without_debit | :reversed_without_debit
+  reversal_failed        | none
+}
 
 pub type Ruling =
   | overrule(Participant, Step, Answer)  // That authority's answer was wrong.
+  | close(Trouble)                       // It really happened, and was put right by hand.
 
 Ruling is Shown {
   fn text(self) -> Text {
     match self {
       :overrule(from, step, answer) => "overrule {from} {step} {answer}"
+      :close(trouble) => "close {trouble}"
     }
   }
 }

@@ -76,3 +76,69 @@ test "an overrule needs that very report, from an authority" {
   )
   expect ruled(disputed() + [said(:network, :credit, :failed)], [vote]) fails MatchesNothing { .. }
 }
+
+fn paid(attempt: AttemptNumber) -> List<Message> {
+  [debit(:succeeded, 0, attempt), credit(:succeeded, 0, attempt)]
+}
+
+// The fewest messages that show a trouble on attempt 1.
+fn showing(trouble: Trouble) -> List<Message> {
+  match trouble {
+    :paid_twice => [credit(:succeeded), credit(:succeeded, attempt: 2)]
+    :credited_and_reversed => [credit(:succeeded), reversal(:succeeded)]
+    :credited_without_debit => [debit(:failed), credit(:succeeded)]
+    :reversed_without_debit => [debit(:failed), reversal(:succeeded)]
+    :reversal_failed => [debit(:succeeded), credit(:failed), reversal(:failed)]
+  }
+}
+
+test "a close ends its attempt, whatever else is unknown" {
+  trouble = each(Trouble.all.filter(one => one != :paid_twice))
+  expect verdict(ruled(showing(trouble), agreed(:close(trouble)))) == (:closed, :done, 1)
+}
+
+test "a close needs its own trouble, and every report that shows it" {
+  trouble = each(Trouble.all)
+  votes = agreed(:close(trouble))
+  for other in Trouble.all.filter(one => one != trouble) {
+    expect ruled(showing(other), votes) fails MatchesNothing { .. }
+  }
+
+  for at, message in showing(trouble) {
+    :reported(_, status) = message.event else panic("it's a report")
+    var messages = showing(trouble)
+    messages[at].event = :reported(:network, status)
+    expect ruled(messages, votes) fails MatchesNothing { .. }
+  }
+}
+
+test "paid_twice has to be closed on each attempt, even one that's reported later" {
+  var payment = ruled(paid(1) + paid(2), agreed(:close(:paid_twice), attempt: 2))
+  expect verdict(payment) == (:conflict, :escalate, 1)
+  for vote in agreed(:close(:paid_twice)) { payment.rule(vote, sample_policy()) }
+  expect verdict(payment) == (:closed, :done, 2)
+  payment.record(credit(:succeeded, attempt: 3))
+  expect verdict(payment) == (:conflict, :escalate, 3)
+}
+
+test "another contradiction reopens a closed attempt" {
+  var payment = ruled(showing(:reversal_failed), agreed(:close(:reversal_failed)))
+  payment.record(each(debit(:failed), credit(:succeeded), reversal(:succeeded)))
+  expect verdict(payment) == (:conflict, :escalate, 1)
+}
+
+test "a close stops a refund and a retry, even if what it's about is overruled first" {
+  votes = agreed(:overrule(:receiving_bank, :credit, :succeeded)) + agreed(:close(:paid_twice))
+  expect ruled(paid(1) + paid(2) + [credit(:failed)], votes)
+      .assess(sample_policy(), minute(0)).attempts
+      .map(attempt => attempt.standing)
+    == [:closed, :paid]
+
+  messages = showing(:reversal_failed) + [debit(:failed, attempt: 2)]
+  expect verdict(ruled(messages, agreed(:close(:reversal_failed)))) == (:closed, :done, 1)
+}
+
+test "a close doesn't hide another attempt that's open or missing" {
+  messages = showing(:reversal_failed) + [debit(:failed, attempt: 3)]
+  expect verdict(ruled(messages, agreed(:close(:reversal_failed)))) == (:debit_unknown, :inquire, 2)
+}

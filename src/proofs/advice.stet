@@ -22,7 +22,7 @@ pub proof fn each_attempt_is_advised(
 
   // The payment isn't let go while any attempt that's listed is open, even one that's missing.
   claim if payment.assess(policy, now).action is :done | :retry {
-    summary.standing is :paid | :failed | :reversed
+    summary.standing is :paid | :failed | :reversed | :closed
   }
 
   prove summary == summarize(summary.number, attempt, payment.is_paid_twice(policy), policy, now)

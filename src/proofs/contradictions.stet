@@ -1,4 +1,4 @@
-// The proof that the person who's called is shown every contradiction.
+// The proof that the person who's called is shown every contradiction that isn't closed.
 part of payments
 
 pub proof fn contradictions_are_listed(
@@ -24,9 +24,9 @@ pub proof fn contradictions_are_listed(
 
   prove listed.contradictions.has(contradiction)
     == if contradiction == :paid_twice {
-      payment.is_paid_twice(policy) and attempt.is_credited(policy)
+      lists_paid_twice(attempt, payment.is_paid_twice(policy), policy)
     } else {
-      attempt.findings(policy).shows(contradiction)
+      attempt.findings(policy).shows(contradiction) and not is_put_right(attempt, contradiction)
     }
 
   prove listed.contradictions.has(contradiction) == payment.shows(number, contradiction, policy)
@@ -38,11 +38,22 @@ spec fn Payment.shows(
   contradiction: Contradiction,
   policy: Policy,
 ) -> Bool {
+  if is_put_right(@attempt(number), contradiction) { return false }
   if contradiction == :paid_twice {
     @attempt(number).knows(policy, :credit, :succeeded) and any other, attempt in @attempts {
       other != number and attempt.knows(policy, :credit, :succeeded)
     }
   } else {
     @attempt(number).findings(policy).shows(contradiction)
+  }
+}
+
+spec fn is_put_right(attempt: Attempt, contradiction: Contradiction) -> Bool {
+  match contradiction {
+    :debit_disputed | :credit_disputed | :reversal_disputed => false
+    :credited_without_debit => attempt.has_close(:credited_without_debit)
+    :reversed_without_debit => attempt.has_close(:reversed_without_debit)
+    :credited_and_reversed => attempt.has_close(:credited_and_reversed)
+    :paid_twice => attempt.has_close(:paid_twice)
   }
 }
