@@ -2,11 +2,14 @@
 import random
 import ./attempts { Contradiction, Findings, Report, Standing }
 import ./evidence { Finding }
-import ./messages { AttemptNumber, Event, Message, Participant, Status, Step }
+import ./messages { Answer, AttemptNumber, Event, Message, Participant, Status, Step }
 import ./output { as_text }
 import ./payments { Action, Assessment, Payment }
 import ./policy { Policy, StepPolicy }
-import ./samples { Drawn, Minutes, credit, debit, logged, minute, reversal, sample_policy }
+import ./rulings { Ruling, Trouble, Vote }
+import ./samples {
+  Drawn, Minutes, agreed, credit, debit, every_ruling, logged, minute, reversal, sample_policy,
+}
 import ./schedule { FollowUp }
 
 data DrawnTable {
@@ -24,14 +27,15 @@ fn DrawnTable.policy(self) -> Policy {
   }
 }
 
-fn assessed(messages: [Message], policy: Policy, now: Moment) -> Assessment {
+fn assessed(messages: [Message], policy: Policy, now: Moment, votes: [Vote] = []) -> Assessment {
   var payment = Payment.new()
   for message in messages { payment.record(message) }
+  for vote in votes { payment.rule(vote, policy) }
   payment.assess(policy, now)
 }
 
 // The model of one attempt.
-data Story { messages: List<Message>, policy: Policy }
+data Story { messages: List<Message>, policy: Policy, in_force: List<Ruling> = [] }
 
 fn Story.timing(self, step: Step) -> StepPolicy {
   if step == :debit {
@@ -43,11 +47,12 @@ fn Story.timing(self, step: Step) -> StepPolicy {
   }
 }
 
-fn Story.knows(self, step: Step, status: Status) -> Bool {
+fn Story.knows(self, step: Step, answer: Answer) -> Bool {
   @timing(step).authorities.any(
-    from => @messages.any(
-      message => message.step == step and message.event == :reported(from, status)
-    )
+    from => not @in_force.has(:overrule(from, step, answer))
+      and @messages.any(
+        message => message.step == step and message.event == :reported(from, answer)
+      )
   )
 }
 
@@ -107,7 +112,9 @@ fn Story.contradictions(self, is_paid_twice: Bool) -> List<Contradiction> {
   if refunded and not_debited { found.push(:reversed_without_debit) }
   if credited and refunded { found.push(:credited_and_reversed) }
   if credited and is_paid_twice { found.push(:paid_twice) }
-  found
+  found.filter(
+    one => not @in_force.any(ruling => ruling is :close(trouble) and trouble.name == one.name)
+  )
 }
 
 fn Story.reports(self) -> List<Report> {
@@ -115,12 +122,27 @@ fn Story.reports(self) -> List<Report> {
   for message in @messages {
     if message.event is :reported(from, answer)
         and answer is :succeeded | :failed
-        and @timing(message.step).authorities.has(from) {
+        and @timing(message.step).authorities.has(from)
+        and not @in_force.has(:overrule(from, message.step, answer)) {
       found.push_unique(Report { from, step: message.step, answer })
     }
   }
 
   found.sorted_by(report => (Int(report.step), Int(report.from), report.answer == :failed))
+}
+
+// Lists all that may be ruled on this attempt, in a story that has no rulings.
+fn Story.allowed_rulings(self, is_paid_twice: Bool) -> List<Ruling> {
+  var allowed = @reports().map(report => Ruling.overrule(report.from, report.step, report.answer))
+  for contradiction in @contradictions(is_paid_twice) {
+    if Trouble.from_name(contradiction.name) is some(trouble) { allowed.push(:close(trouble)) }
+  }
+
+  if @knows(:debit, :succeeded) and @knows(:credit, :failed) and @knows(:reversal, :failed) {
+    allowed.push(:close(:reversal_failed))
+  }
+
+  allowed
 }
 
 fn shows_a_try(event: Event) -> Bool {
@@ -181,7 +203,11 @@ data Verdict {
 
 fn Story.verdict(self, number: Int, is_paid_twice: Bool, now: Moment) -> Verdict {
   contradictions = @contradictions(is_paid_twice)
-  standing: Standing = if contradictions.has(:paid_twice) { :conflict } else { @standing() }
+  var standing: Standing = if contradictions.has(:paid_twice) { :conflict } else { @standing() }
+  if @in_force.any(ruling => ruling is :close(_)) {
+    standing = if contradictions.is_empty() { :closed } else { :conflict }
+  }
+
   findings = Findings {
     debit: @finding(:debit),
     credit: @finding(:credit),
@@ -213,11 +239,29 @@ fn lead_of(verdicts: [Verdict]) -> Verdict {
     else panic("no attempts")
 }
 
-fn verdicts_on(messages: [Message], policy: Policy, now: Moment) -> List<Verdict> {
+fn is_seconded(vote: Vote, votes: [Vote]) -> Bool {
+  votes.any(
+    other => other.attempt == vote.attempt
+      and other.ruling == vote.ruling
+      and not other.by.equals_no_case_ascii(vote.by)
+  )
+}
+
+fn story_of(number: Int, messages: [Message], policy: Policy, votes: [Vote] = []) -> Story {
+  Story {
+    messages: messages.filter(message => message.attempt == number),
+    policy,
+    in_force: votes
+      .filter(vote => vote.attempt == number and is_seconded(vote, votes))
+      .map(vote => vote.ruling),
+  }
+}
+
+fn verdicts_on(messages: [Message], policy: Policy, now: Moment, votes: [Vote]) -> List<Verdict> {
   latest = messages.map(message => message.attempt).max() else 1
   var stories = List<(Int, Story)>(), has_gap = false
   for number in 1..=latest {
-    story = Story { messages: messages.filter(message => message.attempt == number), policy }
+    story = story_of(number, messages, policy, votes)
     if story.messages.is_empty() and has_gap { continue }
     if story.messages.is_empty() { has_gap = true }
     stories.push((number, story))
@@ -227,10 +271,10 @@ fn verdicts_on(messages: [Message], policy: Policy, now: Moment) -> List<Verdict
   stories.map(((number, story)) => story.verdict(number, is_paid_twice, now))
 }
 
-fn expect_agreement(messages: [Message], policy: Policy, now: Moment) {
+fn expect_agreement(messages: [Message], policy: Policy, now: Moment, votes: [Vote] = []) {
   latest = messages.map(message => message.attempt).max() else 1
-  verdicts = verdicts_on(messages, policy, now)
-  assessment = assessed(messages, policy, now)
+  verdicts = verdicts_on(messages, policy, now, votes)
+  assessment = assessed(messages, policy, now, votes)
   expect assessment.attempts.size == verdicts.size
   for at, verdict in verdicts {
     attempt = assessment.attempts[at]
@@ -362,7 +406,7 @@ fn Verdict.line(self, id: Str) -> Text {
 }
 
 fn expect_nothing_hidden(messages: [Message], policy: Policy, now: Moment) {
-  verdicts = verdicts_on(messages, policy, now)
+  verdicts = verdicts_on(messages, policy, now, [])
   text = as_text("P", assessed(messages, policy, now))
   open = verdicts.filter(one => one.standing is not :paid | :failed | :reversed)
   for verdict in open {
@@ -411,4 +455,96 @@ test "shuffling and repeating messages, even with a later time, changes nothing"
   rng.shuffle(edit noisy)
   expect assessed(noisy, drawn_table.policy(), minute(now))
     == assessed(messages, drawn_table.policy(), minute(now))
+}
+
+fn allowed_rulings(messages: [Message], policy: Policy) -> List<(AttemptNumber, Ruling)> {
+  numbers: List<AttemptNumber> = [1, 2, 3]
+  credits = numbers.count(number => story_of(number, messages, policy).knows(:credit, :succeeded))
+  var allowed = List<(AttemptNumber, Ruling)>()
+  for number in numbers {
+    for ruling in story_of(number, messages, policy).allowed_rulings(credits > 1) {
+      allowed.push((number, ruling))
+    }
+  }
+
+  allowed
+}
+
+fn expect_same_refusals(messages: [Message], policy: Policy) {
+  allowed = allowed_rulings(messages, policy)
+  var payment = Payment.of(messages)
+
+  // The second round shows that no ruling in force changes what matches.
+  for ruling in every_ruling() + every_ruling() {
+    for vote in agreed(ruling, 1) + agreed(ruling, 2) + agreed(ruling, 3) {
+      if allowed.has((vote.attempt, ruling)) {
+        payment.rule(vote, policy)
+      } else {
+        expect payment.rule(vote, policy) fails rulings.MatchesNothing { .. }
+      }
+    }
+  }
+}
+
+// Each ruling that's allowed gets up to three votes, which may all be one person's.
+fn drawn_votes(messages: [Message], policy: Policy, edit rng: random.Rng) -> List<Vote> {
+  names = ["ann", "ANN", "bo", "Cy"]
+  var votes = List<Vote>()
+  for (attempt, ruling) in allowed_rulings(messages, policy) {
+    for _ in 0..rng.below(4) {
+      votes.push(Vote { attempt, ruling, by: names[rng.below(4)] })
+    }
+  }
+
+  votes
+}
+
+test "any rulings agree with the model, however they're shuffled and repeated" (
+  drawn: List<Drawn>,
+  drawn_table: DrawnTable,
+  now: Minutes,
+  seed: u64,
+) {
+  policy = drawn_table.policy()
+  var rng = random.new(seed), messages = drawn.map(one => one.message())
+
+  // Random messages seldom give anything to rule on, so this adds some answers.
+  for _ in 0..rng.below(12) {
+    step = Step.all[rng.below(3)]
+    from = rng.choice(policy.for_step(step).authorities) else panic("a step has an authority")
+    messages.push(samples.said(from, step, Status.all[rng.below(2)], 0, 1 + rng.below(3)))
+  }
+
+  votes = drawn_votes(messages, policy, edit rng)
+  expect_same_refusals(messages, policy)
+  expect_agreement(messages, policy, minute(now), votes)
+
+  var noisy = votes + votes
+  rng.shuffle(edit noisy)
+  expect assessed(messages.reversed(), policy, minute(now), noisy)
+    == assessed(messages, policy, minute(now), votes)
+}
+
+test "every set of rulings on an attempt agrees with the model" {
+  set_time_limit(120s)
+  policy = sample_policy()
+  second: List<Message> = each(
+    [debit(:failed, attempt: 2)],
+    [debit(:pending, attempt: 2)],
+    [debit(:succeeded, attempt: 2), credit(:succeeded, attempt: 2)],
+  )
+  for first in histories(1) {
+    messages = first + second
+    expect_same_refusals(messages, policy)
+    allowed = allowed_rulings(messages, policy).filter(((attempt, _)) => attempt == 1)
+    for chosen in 0..1 << allowed.size {
+      var votes = List<Vote>()
+      for at, (_, ruling) in allowed {
+        people = 1 + ((chosen >> at) & 1)
+        votes.extend(agreed(ruling)[..people])
+      }
+
+      expect_agreement(messages, policy, minute(100), votes)
+    }
+  }
 }

@@ -1,7 +1,7 @@
 // A table, and short ways to write messages, for the tests of several modules.
 import ./messages { AttemptNumber, Event, Message, Participant, Status, Step }
 import ./policy { Policy, StepPolicy }
-import ./rulings { Ruling, Vote }
+import ./rulings { Ruling, Trouble, Vote }
 
 pub fn sample_policy() -> Policy {
   Policy {
@@ -58,6 +58,18 @@ pub fn reversal(status: Status, at: Int = 0, attempt: AttemptNumber = 1) -> Mess
 // The votes that put a ruling in force.
 pub fn agreed(ruling: Ruling, attempt: AttemptNumber = 1) -> List<Vote> {
   [Vote { attempt, ruling, by: "op1" }, Vote { attempt, ruling, by: "op2" }]
+}
+
+pub fn every_ruling() -> List<Ruling> {
+  var all = Trouble.all.map(trouble => Ruling.close(trouble))
+  for step in Step.all {
+    for from in Participant.all {
+      all.push(:overrule(from, step, :succeeded))
+      all.push(:overrule(from, step, :failed))
+    }
+  }
+
+  all
 }
 
 // A generated message. There are few attempts and times, so that messages often meet and tie.
