@@ -5,10 +5,11 @@ import ./attempts { Standing }
 import ./evidence { Evidence, Finding }
 import ./messages { AttemptNumber, Participant, Status }
 import ./payments { Action, Assessment, AttemptSummary }
+import ./rulings { RulingSummary }
 import ./schedule { FollowUp }
 
-// One line for the payment, then each attempt's contradictions and who said what, and a line for
-// each other attempt that needs something.
+// One line for the payment, then each attempt's contradictions and who said what, a line for each
+// other attempt that needs something, and one for each ruling.
 pub fn as_text(id: Str, assessment: Assessment) -> Text {
   lead = advice(assessment.standing, assessment.action, assessment.attempt, assessment.follow_up)
   var text = "{id} {assessment.standing} {assessment.action}: {lead}\n"
@@ -32,6 +33,11 @@ pub fn as_text(id: Str, assessment: Assessment) -> Text {
 
     own = advice(attempt.standing, attempt.action, attempt.number, attempt.follow_up)
     text.add("  also {attempt.standing} {attempt.action}: {own}\n")
+  }
+
+  for made in assessment.rulings {
+    note = if made.is_in_force { "" } else { ", awaits a second person" }
+    text.add("  attempt {made.attempt} ruling: {made.ruling}, by {made.by.join(" and ")}{note}\n")
   }
 
   text
@@ -78,21 +84,25 @@ data AttemptJson {
   debit: StepJson,
   credit: StepJson,
   reversal: StepJson,
+  rulings: List<RulingJson>?,
 }
 
 data StepJson { finding: Text, reports: Map<Text, List<Text>> }
+
+data RulingJson { ruling: Text, by: List<Text>, in_force: Bool }
 
 PaymentJson is Json
 
 // One line, which also has all that each participant said, authoritative or not.
 pub fn as_json(id: Str, assessment: Assessment) -> Text {
+  rulings = assessment.rulings.group_by(made => made.attempt)
   json.encode(PaymentJson {
     payment: id,
     standing: assessment.standing.name,
     action: assessment.action.name,
     attempt: assessment.attempt,
     follow_up: assessment.follow_up.map(next => follow_up_json(next)),
-    attempts: assessment.attempts.map(attempt => attempt_json(attempt)),
+    attempts: assessment.attempts.map(attempt => attempt_json(attempt, rulings)),
   }) + "\n"
 }
 
@@ -105,7 +115,10 @@ fn follow_up_json(next: FollowUp) -> FollowUpJson {
   }
 }
 
-fn attempt_json(attempt: AttemptSummary) -> AttemptJson {
+fn attempt_json(
+  attempt: AttemptSummary,
+  rulings: Map<AttemptNumber, List<RulingSummary>>,
+) -> AttemptJson {
   AttemptJson {
     number: attempt.number,
     standing: attempt.standing.name,
@@ -114,7 +127,12 @@ fn attempt_json(attempt: AttemptSummary) -> AttemptJson {
     debit: step_json(attempt.findings.debit, attempt.evidence.debit),
     credit: step_json(attempt.findings.credit, attempt.evidence.credit),
     reversal: step_json(attempt.findings.reversal, attempt.evidence.reversal),
+    rulings: rulings.get(attempt.number).map(own => own.map(made => ruling_json(made))),
   }
+}
+
+fn ruling_json(made: RulingSummary) -> RulingJson {
+  RulingJson { ruling: made.ruling.text(), by: made.by, in_force: made.is_in_force }
 }
 
 fn step_json(finding: Finding, evidence: Evidence) -> StepJson {

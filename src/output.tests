@@ -2,7 +2,10 @@
 // and the one that matters is neither the first nor the last.
 import ./messages { Message, Step }
 import ./payments { Payment }
-import ./samples { Drawn, Minutes, credit, debit, logged, minute, reversal, said, sample_policy }
+import ./rulings { Vote }
+import ./samples {
+  Drawn, Minutes, agreed, credit, debit, logged, minute, reversal, said, sample_policy,
+}
 
 fn assessed(messages: [Message], now: Int) -> Assessment {
   Payment.of(messages).assess(sample_policy(), minute(now))
@@ -133,6 +136,51 @@ test "the JSON gives each attempt its own standing, follow-up and reports" {
       `"credit":{"finding":"unknown","reports":{}}`,
       `"reversal":{"finding":"unknown","reports":{}}}]}` + "\n",
     ].join(",")
+}
+
+fn with_rulings() -> Assessment {
+  var payment = Payment.of([
+    credit(:succeeded, attempt: 2),
+    credit(:succeeded, attempt: 10),
+    credit(:failed, attempt: 10),
+    debit(:failed, attempt: 10),
+  ])
+  votes = agreed(:overrule(:sending_bank, :debit, :failed), attempt: 10)
+    + [Vote { attempt: 10, ruling: :overrule(:receiving_bank, :credit, :succeeded), by: "Z" }]
+    + agreed(:overrule(:receiving_bank, :credit, :failed), attempt: 10)
+    + agreed(:close(:paid_twice), attempt: 2)
+    + [Vote { attempt: 2, ruling: :close(:paid_twice), by: "OP10" }]
+  for vote in votes { payment.rule(vote, sample_policy()) }
+  payment.assess(sample_policy(), minute(0))
+}
+
+test "the text ends with the rulings, by attempt and then alphabetically" {
+  expected = """
+    P conflict escalate: a person must look at attempt 10
+      attempt 10: the payee was credited by more than one attempt
+      attempt 10 reports: receiving_bank credit succeeded
+      also debit_unknown inquire: debit of attempt 1, ask sending_bank and settlement at 1970-01-01T00:00:00.000Z, escalate at 1970-01-01T01:00:00.000Z
+      attempt 2 ruling: close paid_twice, by op1 and op10 and op2
+      attempt 10 ruling: overrule receiving_bank credit failed, by op1 and op2
+      attempt 10 ruling: overrule receiving_bank credit succeeded, by z, awaits a second person
+      attempt 10 ruling: overrule sending_bank debit failed, by op1 and op2
+    """
+  expect as_text("P", with_rulings()) == "{expected}\n"
+}
+
+test "the JSON gives each attempt its own rulings, and no list if it has none" {
+  attempts = as_json("P", with_rulings()).split_text(`{"number":`).map(part => copy part)
+  expect not attempts[1].contains("rulings")
+  expect attempts[2].ends_with(
+    `"rulings":[{"ruling":"close paid_twice","by":["op1","op10","op2"],"in_force":true}]},`
+  )
+  expect attempts[3].ends_with(
+    [
+      `"rulings":[{"ruling":"overrule receiving_bank credit failed","by":["op1","op2"],"in_force":true}`,
+      `{"ruling":"overrule receiving_bank credit succeeded","by":["z"],"in_force":false}`,
+      `{"ruling":"overrule sending_bank debit failed","by":["op1","op2"],"in_force":true}]}]}`,
+    ].join(",") + "\n"
+  )
 }
 
 test "an id can't break out of its JSON string" {
