@@ -56,11 +56,14 @@ pub type Evidence = evidence.Evidence
 
 // The command's formats.
 pub type Entry = input.Entry
+pub type RulingEntry = input.RulingEntry
 pub type InvalidInput = input.InvalidInput
 
 pub fn read_policy(text: Str) -> Policy fails InvalidInput { input.read_policy(text) }
 
 pub fn read_messages(text: Str) -> List<Entry> fails InvalidInput { input.read_messages(text) }
+
+pub fn read_rulings(text: Str) -> List<RulingEntry> fails InvalidInput { input.read_rulings(text) }
 
 pub fn as_text(id: Str, assessment: Assessment) -> Text { output.as_text(id, assessment) }
 

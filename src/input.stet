@@ -1,11 +1,12 @@
-// Reads the table of authorities and the messages from CSV.
+// Reads the table of authorities, the messages and the rulings from CSV.
 //
 // One bad row refuses the whole text. Skipping it could hide the one report that money moved.
 import csv
 import time
 import ./ledger { PaymentId }
-import ./messages { AttemptNumber, Event, Message, Participant, Status, Step }
+import ./messages { Answer, AttemptNumber, Event, Message, Participant, Status, Step }
 import ./policy { Authorities, Delay, Policy, StepPolicy }
+import ./rulings { Person, Ruling, Trouble, Vote }
 
 pub data InvalidInput { line: Int?, reason: Text }
 
@@ -17,11 +18,16 @@ InvalidInput is Shown {
 
 pub data Entry { payment: PaymentId, message: Message }
 
+// The line is kept for the error, in case the ruling turns out to match nothing.
+pub data RulingEntry { payment: PaymentId, vote: Vote, line: Int }
+
 const policy_columns: List<Text> = [
   "step", "authorities", "inquire_after", "inquire_every", "escalate_after",
 ]
 
 const message_columns: List<Text> = ["payment", "attempt", "from", "step", "status", "at"]
+
+const ruling_columns: List<Text> = ["payment", "attempt", "ruling", "by"]
 
 pub fn read_policy(text: Str) -> Policy {
   var steps = Map<Step, StepPolicy>()
@@ -64,6 +70,17 @@ pub fn read_messages(text: Str) -> List<Entry> {
   entries
 }
 
+pub fn read_rulings(text: Str) -> List<RulingEntry> {
+  var entries = List<RulingEntry>()
+  each_row(text, ruling_columns, row => {
+    payment = row.payment()
+    vote = Vote { attempt: row.attempt(), ruling: row.ruling(), by: row.person() }
+    entries.push(RulingEntry { payment, vote, line: row.reader.line })
+  })
+
+  entries
+}
+
 type Row { reader: read csv.Reader }
 
 fn each_row(text: Str, columns: [Text], handle: fn(Row) fails InvalidInput) {
@@ -88,7 +105,7 @@ fn each_row(text: Str, columns: [Text], handle: fn(Row) fails InvalidInput) {
 
     if last_line is some(line)
         and reader.names.last() is some(column)
-        and may_be_cut_short(text, column) {
+        and may_be_cut_short(text, column, columns) {
       fail InvalidInput { line, reason: "{column} may be cut short, since the row has no line end" }
     }
   } catch csv.ParseError(e) {
@@ -116,10 +133,11 @@ fn first_row_with_line_break(text: Str) -> Int? {
 }
 
 // Part of a file's last cell can pass for a whole one, as P1 can for P12, or +05 for +05:30.
-fn may_be_cut_short(text: Str, last_column: Str) -> Bool {
+fn may_be_cut_short(text: Str, last_column: Str, columns: [Text]) -> Bool {
   if text.ends_with("\n") { return false }
   match last_column {
     "payment" | "attempt" | "authorities" => true
+    "by" => columns.has("by")  // In the other files, it's an extra column.
     "at" => text.last_bytes(3).bytes is ['+' | '-', _, _]
     else => false
   }
@@ -191,4 +209,30 @@ fn Row.event(self) -> Event {
 
 fn Row.time(self) -> Moment {
   time.parse(@cell("at")) else fail @invalid("at", "a time such as 2027-01-07T10:00:00+05:30")
+}
+
+fn Row.ruling(self) -> Ruling {
+  parse_ruling(@cell("ruling")) else {
+    troubles = Trouble.all.map(trouble => trouble.name).join(", ")
+    fail @invalid(
+      "ruling",
+      "overrule with a participant, a step and succeeded or failed, or close with one of {troubles}",
+    )
+  }
+}
+
+fn parse_ruling(text: Str) -> Ruling? {
+  match text.words().list() {
+    ["overrule", from, step, status] => {
+      answer = try Answer.of(try Status.from_name(status))
+      :overrule(try Participant.from_name(from), try Step.from_name(step), answer)
+    }
+    ["close", trouble] => :close(try Trouble.from_name(trouble))
+    else => none
+  }
+}
+
+fn Row.person(self) -> Person {
+  Person.of(@cell("by"))
+    else fail @invalid("by", "a name made of ASCII letters, digits or punctuation")
 }

@@ -1,4 +1,4 @@
-import ./samples { logged, said, sample_policy }
+import ./samples { every_ruling, logged, said, sample_policy }
 
 const table_text = """
   step,authorities,inquire_after,inquire_every,escalate_after
@@ -207,12 +207,14 @@ test "quotes in the middle of cells don't pass for a line break" {
 }
 
 test "damaged text is read or refused, without a panic" (position: u16, byte: u8?) {
-  sample = each(table_text, header + "P1,1,network,debit,failed,2027-01-07T10:00:00+05:30\n")
+  sample =
+    each(table_text, header + "P1,1,network,debit,failed,2027-01-07T10:00:00+05:30\n", rulings_text)
   var damaged = copy sample.bytes
   index = Int(position) % damaged.size
   if byte is some(new_byte) { damaged[index] = new_byte } else { damaged.truncate(index) }
   _ = policy_error(damaged.utf8_lossy())
   _ = messages_error(damaged.utf8_lossy())
+  _ = rulings_error(damaged.utf8_lossy())
 }
 
 // Writes the same rows with the chosen column last, since that's the one in which a cut can hide.
@@ -252,4 +254,63 @@ test "a table that's cut anywhere is refused, or loses no authority" {
       expect policy.for_step(step).escalate_after <= written.for_step(step).escalate_after
     }
   }
+}
+
+const rulings_header = "payment,attempt,ruling,by\n"
+
+const rulings_text = """
+  payment,attempt,ruling,by
+  P12,12,overrule settlement credit succeeded,op12
+  P345,105,close paid_twice,op1
+  """
+
+fn rulings_error(text: Str) -> Text {
+  _ = read_rulings(text) catch e { return "{e}" }
+  "accepted"
+}
+
+test "every ruling is read as it's printed, however its words are spaced" {
+  gap = each(" ", "   ", "\t")
+  for ruling in every_ruling() {
+    expect read_rulings("{rulings_header}\nP1,2, {ruling.text().replace(" ", gap)} , Op1 \n")
+      == [RulingEntry { payment: "P1", vote: Vote { attempt: 2, ruling, by: "Op1" }, line: 3 }]
+  }
+}
+
+test "any other wording of a ruling is a bad value" {
+  wording = each(
+    "",
+    "close",
+    "Close paid_twice",
+    "close credit_disputed",
+    "close paid_twice today",
+    "overrule settlement credit",
+    "overrule settlement credit pending",
+    "overrule settlement credit failed today",
+    "overrule settlement refund failed",
+    "overrule us credit failed",
+  )
+  expect rulings_error("{rulings_header}P1,1,{wording},op1\n").starts_with("line 2: ruling is")
+}
+
+test "a name has the form of a payment's id" {
+  name = each("", "op 1", "op1\u{a0}", "op\u{1b}1")
+  expect rulings_error("{rulings_header}P1,1,close paid_twice,{name}\n")
+    .starts_with("line 2: by is")
+}
+
+// Otherwise op12, cut to op1, could pass for a second person.
+test "rulings that are cut anywhere are refused, or give only rows that were written" {
+  written = read_rulings("{rulings_text}\n")
+  text = with_last_column(rulings_text, each(0..4), each("\n", "\r\n"))
+  expect read_rulings(text) == written
+  for size in 0..text.size {
+    entries = read_rulings(text[..size]) catch _ { continue }
+    expect entries == written[..entries.size]
+  }
+}
+
+test "messages still need no line end after an extra column called by" {
+  expect messages_error("{header.trim()},by\nP1,1,us,debit,requested,1970-01-01T00:00:00Z,op1")
+    == "accepted"
 }
