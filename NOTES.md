@@ -40,6 +40,7 @@
 - An overruled report still starts its step's clock, as any hearsay does.
 - A ruling's words are in lower case, with any number of spaces or tabs between them. A bad value
   anywhere in the rulings is reported ahead of the first row that matches nothing.
+- If `--rulings` is given more than once, every file counts.
 - The library checks a ruling once, against the messages so far and the table that's given with it. It
   stays in force if the payment is later assessed under another table.
 - A failed debit ends an attempt without a report on the credit, unless the credit was requested or

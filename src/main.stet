@@ -10,16 +10,17 @@ import ./policy { Policy }
 
 // Says where each payment stands, and what to do about it next.
 data Options {
-  authorities: cli.File,   // the CSV table of who is authoritative about each step
-  messages: MessageFiles,  // CSV files of messages, in any order
-  now: time.Timestamp?,    // the time to decide at, in place of the clock's
-  json: Bool,              // print a line of JSON for each payment, with its evidence
+  authorities: cli.File,    // the CSV table of who is authoritative about each step
+  messages: MessageFiles,   // CSV files of messages, in any order
+  rulings: List<cli.File>,  // a CSV file of what people have ruled
+  now: time.Timestamp?,     // the time to decide at, in place of the clock's
+  json: Bool,               // print a line of JSON for each payment, with its evidence
 }
 
 type MessageFiles = List<cli.File> where not it.is_empty()
 
 Options is cli.Cli {
-  authorities as "TABLE", messages as "MESSAGES", now as "--now TIME"
+  authorities as "TABLE", messages as "MESSAGES", rulings as "--rulings FILE", now as "--now TIME"
 }
 
 data Unreadable { message: Text }
@@ -35,6 +36,15 @@ fn load(options: Options) -> (Policy, Ledger) {
   for file in options.messages {
     for entry in read_file(file, text => input.read_messages(text)) {
       ledger.record(entry.payment, entry.message)
+    }
+  }
+
+  // The rulings come last, since each has to match the messages.
+  for file in options.rulings {
+    for entry in read_file(file, text => input.read_rulings(text)) {
+      ledger.rule(entry.payment, entry.vote, policy) catch e {
+        fail Unreadable { message: "{file.text()}: line {entry.line}: {e} of {entry.payment}" }
+      }
     }
   }
 

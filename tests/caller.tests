@@ -1,8 +1,10 @@
 // These tests see only what another project would, after `stet add`.
-import payment_status { Ledger, Message, Policy, StepPolicy }
+import payment_status { Ledger, Message, Policy, StepPolicy, Vote }
 
 const table_csv: [u8] = embed "../example/table.csv"
 const messages_csv: [u8] = embed "../example/messages.csv"
+const settlement_csv: [u8] = embed "../example/settlement.csv"
+const rulings_csv: [u8] = embed "../example/rulings.csv"
 
 test "a caller can build a table, record a message and act on the advice" {
   timing = StepPolicy {
@@ -41,4 +43,27 @@ test "a caller can read the CSV and write the advice, as the command does" {
   expect payment_status.read_messages(
     "payment,attempt,from,step,status,at,\"a\nb\"\n"
   ) fails payment_status.InvalidInput { line: some(1), .. }
+}
+
+test "a caller can rule on a conflict, but not on what the messages don't show" {
+  policy = payment_status.read_policy(table_csv.utf8_lossy())
+  var ledger = Ledger.new()
+  for file in [messages_csv, settlement_csv] {
+    for entry in payment_status.read_messages(file.utf8_lossy()) {
+      ledger.record(entry.payment, entry.message)
+    }
+  }
+
+  for entry in payment_status.read_rulings(rulings_csv.utf8_lossy()) {
+    expect ledger.assess("P5", policy, Moment.epoch()).standing == :conflict
+    ledger.rule(entry.payment, entry.vote, policy)
+  }
+
+  slip = Vote { attempt: 1, ruling: :close(:paid_twice), by: "op1" }
+  expect ledger.rule(each("P5", "P9"), slip, policy) fails payment_status.MatchesNothing { .. }
+  expect not ledger.ids().has("P9")
+
+  assessment = ledger.assess("P5", policy, Moment.epoch())
+  expect assessment.standing == :paid
+  expect assessment.rulings.map(made => made.by) == [["op1", "op2"]]
 }
