@@ -35,6 +35,26 @@ done
 grep -qx "LONG failed retry: attempt $((count + 1)) may be sent" out
 test "$("$PROGRAM" table.csv messages.csv --now $now --json | wc -l)" -eq $((count + 1))
 
+# Every dispute is ruled on, one of them by many people, and a payment paid many times is closed.
+awk -v count="$count" -v header="$header" 'BEGIN {
+  print header > "twice.csv"
+  print "payment,attempt,ruling,by"
+  for (i = 0; i < count; i++) {
+    print "TWICE," i + 1 ",settlement,credit,succeeded,2027-01-07T10:00:00Z" > "twice.csv"
+    print "P2,1,overrule settlement credit failed,op" i
+    for (person = 1; person <= 2; person++) {
+      print "TWICE," i + 1 ",close paid_twice,op" person
+      if (i % 4 == 2) print "P" i ",1,overrule settlement credit failed,op" person
+    }
+  }
+}' > rulings.csv
+"$PROGRAM" table.csv messages.csv twice.csv --now $now --rulings rulings.csv > out
+test "$(grep -c ' paid done:' out)" = $((count / 2))
+test "$(grep -c ' ruling: ' out)" = $((count + count / 4))
+grep -qx "TWICE closed done: attempt $count was put right by hand" out
+"$PROGRAM" table.csv messages.csv twice.csv --now $now --rulings rulings.csv --json > out
+test "$(tr , '\n' < out | grep -c '"in_force":true')" = $((count + count / 4))
+
 # One payment whose attempts are all open, with quoted cells, and then a line break in its last row.
 awk -v count="$count" -v header="$header" 'BEGIN {
   print header ",note"
