@@ -8,7 +8,11 @@ import ./policy { Policy }
 import ./rulings { MatchesNothing, Ruling, RulingSummary, Vote, Votes }
 import ./schedule { FollowUp, follow_up, is_late, is_overdue, starts_between, starts_clock }
 
-pub type Payment { attempts: Map<AttemptNumber, Attempt> = Map(), votes: Votes = Votes.new() }
+pub type Payment {
+  attempts: Map<AttemptNumber, Attempt> = Map(),
+  votes: Votes = Votes.new(),
+  last_credit_found: AttemptNumber = 1,  // Only a hint, which `other_credit` checks.
+}
 
 // When attempts call for different actions, the payment takes the most urgent. So `retry`, which is
 // the least urgent, needs every attempt to agree.
@@ -65,8 +69,10 @@ pub fn Payment.record(edit self, message: Message) {
 
 // A ruling has to match the messages so far, so that a slip can't hide a report that's yet to come.
 pub fn Payment.rule(edit self, vote: Vote, policy: Policy) fails MatchesNothing {
-  if not @matches(vote.attempt, vote.ruling, policy) {
-    fail MatchesNothing { attempt: vote.attempt, ruling: vote.ruling }
+  refusal = MatchesNothing { attempt: vote.attempt, ruling: vote.ruling }
+  if not @attempt(vote.attempt).matches(vote.ruling, policy) { fail refusal }
+  if vote.ruling == :close(:paid_twice) {
+    @last_credit_found = @other_credit(vote.attempt, policy) else fail refusal
   }
 
   @votes.add(vote)
@@ -76,10 +82,16 @@ pub fn Payment.rule(edit self, vote: Vote, policy: Policy) fails MatchesNothing 
   }
 }
 
-fn Payment.matches(self, number: AttemptNumber, ruling: Ruling, policy: Policy) -> Bool {
-  if not @attempt(number).matches(ruling, policy) { return false }
-  ruling != :close(:paid_twice)
-    or @attempts.any((other, attempt) => other != number and attempt.matches(ruling, policy))
+// Finds another attempt that was credited, before any ruling. Trying the last one found first
+// keeps a `close` on each of many attempts from taking quadratic time.
+fn Payment.other_credit(self, number: AttemptNumber, policy: Policy) -> AttemptNumber? {
+  hint = @last_credit_found
+  if hint != number and @attempt(hint).before_rulings().is_credited(policy) { return hint }
+  for other, attempt in @attempts {
+    if other != number and attempt.before_rulings().is_credited(policy) { return other }
+  }
+
+  none
 }
 
 // What the attempt with this number becomes after a message, which may be about another attempt.

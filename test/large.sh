@@ -35,15 +35,19 @@ done
 grep -qx "LONG failed retry: attempt $((count + 1)) may be sent" out
 test "$("$PROGRAM" table.csv messages.csv --now $now --json | wc -l)" -eq $((count + 1))
 
-# Every dispute is ruled on, one of them by many people, and a payment paid many times is closed.
+# Every dispute is ruled on, one of them by many people. So is a payment that fails many times,
+# and is then paid as many.
 awk -v count="$count" -v header="$header" 'BEGIN {
   print header > "twice.csv"
   print "payment,attempt,ruling,by"
+  for (i = 1; i <= count; i++) {
+    print "TWICE," i ",settlement,debit,failed,2027-01-07T10:00:00Z" > "twice.csv"
+  }
   for (i = 0; i < count; i++) {
-    print "TWICE," i + 1 ",settlement,credit,succeeded,2027-01-07T10:00:00Z" > "twice.csv"
+    print "TWICE," count + i + 1 ",settlement,credit,succeeded,2027-01-07T10:00:00Z" > "twice.csv"
     print "P2,1,overrule settlement credit failed,op" i
     for (person = 1; person <= 2; person++) {
-      print "TWICE," i + 1 ",close paid_twice,op" person
+      print "TWICE," count + i + 1 ",close paid_twice,op" person
       if (i % 4 == 2) print "P" i ",1,overrule settlement credit failed,op" person
     }
   }
@@ -51,7 +55,7 @@ awk -v count="$count" -v header="$header" 'BEGIN {
 "$PROGRAM" table.csv messages.csv twice.csv --now $now --rulings rulings.csv > out
 test "$(grep -c ' paid done:' out)" = $((count / 2))
 test "$(grep -c ' ruling: ' out)" = $((count + count / 4))
-grep -qx "TWICE closed done: attempt $count was put right by hand" out
+grep -qx "TWICE closed done: attempt $((2 * count)) was put right by hand" out
 "$PROGRAM" table.csv messages.csv twice.csv --now $now --rulings rulings.csv --json > out
 test "$(tr , '\n' < out | grep -c '"in_force":true')" = $((count + count / 4))
 
