@@ -90,11 +90,25 @@ pub fn Attempt.before_rulings(self) -> Attempt {
 }
 
 internal fn Attempt.enforce(edit self, ruling: Ruling) {
+  // A ruling covers only what it names, and leaves the messages as they were.
+  claim every other: Ruling {
+    @obeys(other) == (other == ruling or (old self).obeys(other))
+  }
+
+  claim @before_rulings() == (old self).before_rulings()
+
   match ruling {
     :overrule(from, :debit, answer) => @debit.overrule(from, answer)
     :overrule(from, :credit, answer) => @credit.overrule(from, answer)
     :overrule(from, :reversal, answer) => @reversal.overrule(from, answer)
     :close(trouble) => @closed[Int(trouble)] = true
+  }
+}
+
+pub spec fn Attempt.obeys(self, ruling: Ruling) -> Bool {
+  match ruling {
+    :overrule(from, step, answer) => @evidence(step).is_overruled(from, answer)
+    :close(trouble) => @has_close(trouble)
   }
 }
 

@@ -5,7 +5,7 @@ import ./attempts { Attempt, Contradiction, Findings, Report, Standing }
 import ./evidence { Evidence }
 import ./messages { AttemptNumber, Message, Step }
 import ./policy { Policy }
-import ./rulings { MatchesNothing, Ruling, RulingSummary, Vote, Votes }
+import ./rulings { MatchesNothing, Ruling, RulingSummary, Trouble, Vote, Votes }
 import ./schedule { FollowUp, follow_up, is_late, is_overdue, starts_between, starts_clock }
 
 pub type Payment {
@@ -13,6 +13,12 @@ pub type Payment {
   votes: Votes = Votes.new(),
   last_credit_found: AttemptNumber = 1,  // Only a hint, which `other_credit` checks.
 }
+  // An attempt is judged under every ruling that two people have made on it, and no other.
+  claim every number: AttemptNumber {
+    every ruling: Ruling {
+      (@attempts.get(number) else Attempt {}).obeys(ruling) == @votes.is_in_force(number, ruling)
+    }
+  }
 
 // When attempts call for different actions, the payment takes the most urgent. So `retry`, which is
 // the least urgent, needs every attempt to agree.
@@ -51,6 +57,8 @@ pub fn Payment.of(messages: [Message]) -> Payment {
   claim every number: AttemptNumber {
     result.attempts.get(number) == replayed(none, number, messages)
   }
+
+  claim identical(result.votes, Votes.new())
 
   var payment = Payment.new()
   for message in messages { payment.record(message) }

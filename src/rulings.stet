@@ -51,13 +51,41 @@ pub type Votes { names: Map<(AttemptNumber, Ruling), Set<Text>> = Map() }
 
 pub fn Votes.new() -> Votes { Votes {} }
 
+pub spec fn Votes.has(self, attempt: AttemptNumber, ruling: Ruling, name: Text) -> Bool {
+  @names.get((attempt, ruling)) is some(names) and names.has(name)
+}
+
 pub fn Votes.add(edit self, vote: Vote) {
+  // A vote counts for its own ruling, attempt and person, and none is ever dropped.
+  claim every attempt: AttemptNumber {
+    every ruling: Ruling {
+      every name: Text {
+        @has(attempt, ruling, name)
+          == ((old self).has(attempt, ruling, name)
+            or attempt == vote.attempt and ruling == vote.ruling and name == vote.by.lower_ascii())
+      }
+    }
+  }
+
   @names.get_or_insert((vote.attempt, vote.ruling), Set()).add(vote.by.lower_ascii())
 }
 
 // A ruling moves money, so it takes two people.
 pub fn Votes.is_in_force(self, attempt: AttemptNumber, ruling: Ruling) -> Bool {
-  @names.get((attempt, ruling)) is some(names) and names.size >= 2
+  claim result == any one: Text {
+    any other: Text {
+      one != other and @has(attempt, ruling, one) and @has(attempt, ruling, other)
+    }
+  }
+
+  names = @names.get((attempt, ruling)) else return false
+  prove if names.size >= 2 {
+    names.keys()[0] != names.keys()[1]
+      and @has(attempt, ruling, names.keys()[0])
+      and @has(attempt, ruling, names.keys()[1])
+  }
+
+  names.size >= 2
 }
 
 // Lists the distinct rulings by attempt, and then alphabetically.

@@ -87,6 +87,8 @@ pub proof fn no_attempt_is_forgotten(
     or attempt.is_refundable(policy)
     or Payment.of(messages).assess(policy, now).action == :escalate
 
+  prove every trouble: Trouble { not attempt.obeys(:close(trouble)) }
+  prove not attempt.has_any_close()
   reversal_begins_with_a_message(messages, number)
   spec step: Step = if attempt.awaits(policy, :debit) {
     :debit

@@ -109,6 +109,7 @@ proof fn known_messages_add_nothing(
 // The order in which a payment's attempts were first heard of doesn't show in its assessment.
 proof fn same_evidence_same_assessment(a: Payment, b: Payment, policy: Policy, now: Moment) {
   require every number: AttemptNumber { a.attempts.get(number) == b.attempts.get(number) }
+  require identical(a.votes, b.votes)
   require a.assess(policy, now) returns _, b.assess(policy, now) returns _
   claim a.assess(policy, now) == b.assess(policy, now)
 
