@@ -116,6 +116,29 @@ pub fn Attempt.has_close(self, trouble: Trouble) -> Bool { @closed[Int(trouble)]
 
 pub fn Attempt.has_any_close(self) -> Bool { Trouble.all.any(trouble => @has_close(trouble)) }
 
+pub proof fn is_its_messages_and_rulings(a: Attempt, b: Attempt) {
+  require a.before_rulings() == b.before_rulings()
+  require every ruling: Ruling { a.obeys(ruling) == b.obeys(ruling) }
+  claim a == b
+
+  prove every trouble: Trouble { a.obeys(:close(trouble)) == b.obeys(:close(trouble)) }
+  prove every at in 0..5 { a.has_close(Trouble.all[at]) == b.has_close(Trouble.all[at]) }
+  prove a.closed == b.closed
+  prove every step: Step { a.evidence(step) == b.evidence(step) } by {
+    prove every from: Participant {
+      every answer: Answer {
+        a.obeys(:overrule(from, step, answer)) == b.obeys(:overrule(from, step, answer))
+      }
+    }
+
+    evidence.is_its_messages_and_rulings(a.evidence(step), b.evidence(step))
+  }
+
+  prove a.evidence(:debit) == b.evidence(:debit)
+  prove a.evidence(:credit) == b.evidence(:credit)
+  prove a.evidence(:reversal) == b.evidence(:reversal)
+}
+
 // No later message clears a contradiction.
 pub proof fn conflict_stays(attempt: Attempt, message: Message, policy: Policy) {
   require attempt.is_contradicted(policy)

@@ -52,6 +52,16 @@ internal fn Evidence.overrule(edit self, from: Participant, answer: Answer) {
 
 pub fn Evidence.before_rulings(self) -> Evidence { Evidence { ..self, overruled: [[false; 2]; 4] } }
 
+pub proof fn is_its_messages_and_rulings(a: Evidence, b: Evidence) {
+  require a.before_rulings() == b.before_rulings()
+  require every from in Participant.all {
+    a.is_overruled(from, :succeeded) == b.is_overruled(from, :succeeded)
+      and a.is_overruled(from, :failed) == b.is_overruled(from, :failed)
+  }
+
+  claim a == b
+}
+
 pub fn Evidence.record(edit self, event: Event, at: Moment) {
   // A message adds its own report and no other, and no report is ever dropped.
   claim every from: Participant {

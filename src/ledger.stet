@@ -37,6 +37,14 @@ pub fn Ledger.record(edit self, id: PaymentId, message: Message) {
 // Votes may come in any order, and any number of times, but only after the messages that they're
 // about. To withdraw one, build the ledger again without it.
 pub fn Ledger.rule(edit self, id: PaymentId, vote: Vote, policy: Policy) fails MatchesNothing {
+  claim succeeds == (old self).payment(id).allows(vote, policy)
+
+  // A vote is about its own payment, and adds none to the list.
+  claim every other: PaymentId {
+    @has(other) == (old self).has(other)
+      and (succeeds and other == id or identical(@payment(other), (old self).payment(other)))
+  }
+
   edit payment = @payments.get(id)
     else fail MatchesNothing { attempt: vote.attempt, ruling: vote.ruling }
   payment.rule(vote, policy)

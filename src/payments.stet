@@ -1,5 +1,5 @@
 // One payment: all of its attempts together, and what to do about it next.
-part proofs/advice, proofs/contradictions, proofs/deadlines, proofs/order
+part proofs/advice, proofs/contradictions, proofs/deadlines, proofs/order, proofs/votes
 
 import ./attempts { Attempt, Contradiction, Findings, Report, Standing }
 import ./evidence { Evidence }
@@ -72,11 +72,18 @@ pub fn Payment.record(edit self, message: Message) {
     @attempts.get(number) == applied((old @attempts).get(number), number, message)
   }
 
+  claim identical(@votes, old @votes)
+
   @attempts.get_or_insert(message.attempt, Attempt {}).record(message)
 }
 
 // A ruling has to match the messages so far, so that a slip can't hide a report that's yet to come.
 pub fn Payment.rule(edit self, vote: Vote, policy: Policy) fails MatchesNothing {
+  claim succeeds == (old self).allows(vote, policy)
+  claim if fails { identical(self, old self) }
+  claim @has_heard_the_same(old self)
+  claim if succeeds { @votes.is_after(old @votes, vote) }
+
   refusal = MatchesNothing { attempt: vote.attempt, ruling: vote.ruling }
   if not @attempt(vote.attempt).matches(vote.ruling, policy) { fail refusal }
   if vote.ruling == :close(:paid_twice) {
@@ -93,6 +100,10 @@ pub fn Payment.rule(edit self, vote: Vote, policy: Policy) fails MatchesNothing 
 // Finds another attempt that was credited, before any ruling. Trying the last one found first
 // keeps a `close` on each of many attempts from taking quadratic time.
 fn Payment.other_credit(self, number: AttemptNumber, policy: Policy) -> AttemptNumber? {
+  claim (result is not none) == any other, attempt in @attempts {
+    other != number and attempt.before_rulings().is_credited(policy)
+  }
+
   hint = @last_credit_found
   if hint != number and @attempt(hint).before_rulings().is_credited(policy) { return hint }
   for other, attempt in @attempts {
@@ -385,6 +396,11 @@ fn summarize(
 }
 
 fn lists_paid_twice(attempt: Attempt, is_paid_twice: Bool, policy: Policy) -> Bool {
+  claim result
+    == (is_paid_twice
+      and attempt.knows(policy, :credit, :succeeded)
+      and not attempt.obeys(:close(:paid_twice)))
+
   is_paid_twice and attempt.is_credited(policy) and not attempt.has_close(:paid_twice)
 }
 

@@ -55,17 +55,21 @@ pub spec fn Votes.has(self, attempt: AttemptNumber, ruling: Ruling, name: Text) 
   @names.get((attempt, ruling)) is some(names) and names.has(name)
 }
 
-pub fn Votes.add(edit self, vote: Vote) {
-  // A vote counts for its own ruling, attempt and person, and none is ever dropped.
-  claim every attempt: AttemptNumber {
+// A vote counts for its own ruling, attempt and person, and none is ever dropped.
+pub spec fn Votes.is_after(self, earlier: Votes, vote: Vote) -> Bool {
+  every attempt: AttemptNumber {
     every ruling: Ruling {
       every name: Text {
         @has(attempt, ruling, name)
-          == ((old self).has(attempt, ruling, name)
+          == (earlier.has(attempt, ruling, name)
             or attempt == vote.attempt and ruling == vote.ruling and name == vote.by.lower_ascii())
       }
     }
   }
+}
+
+pub fn Votes.add(edit self, vote: Vote) {
+  claim @is_after(old self, vote)
 
   @names.get_or_insert((vote.attempt, vote.ruling), Set()).add(vote.by.lower_ascii())
 }

@@ -109,9 +109,9 @@ proof fn known_messages_add_nothing(
 // The order in which a payment's attempts were first heard of doesn't show in its assessment.
 proof fn same_evidence_same_assessment(a: Payment, b: Payment, policy: Policy, now: Moment) {
   require every number: AttemptNumber { a.attempts.get(number) == b.attempts.get(number) }
-  require identical(a.votes, b.votes)
   require a.assess(policy, now) returns _, b.assess(policy, now) returns _
-  claim a.assess(policy, now) == b.assess(policy, now)
+  claim is_same_advice(a.assess(policy, now), b.assess(policy, now))
+  claim if identical(a.votes, b.votes) { a.assess(policy, now) == b.assess(policy, now) }
 
   prove a.first_unused() == b.first_unused()
   prove a.has_gap() == b.has_gap()
@@ -120,4 +120,9 @@ proof fn same_evidence_same_assessment(a: Payment, b: Payment, policy: Policy, n
   prove a.is_paid_twice(policy) == b.is_paid_twice(policy)
   prove every number: AttemptNumber { a.attempt(number) == b.attempt(number) }
   prove a.summaries(policy, now) == b.summaries(policy, now)
+}
+
+// They differ at most in their lists of rulings.
+spec fn is_same_advice(a: Assessment, b: Assessment) -> Bool {
+  a == Assessment { ..b, rulings: a.rulings }
 }
