@@ -9,25 +9,28 @@ retry or escalate. It only advises, and sends nothing. A small command drives it
     stet build
     tmp/main example/table.csv example/messages.csv example/settlement.csv --now 2027-01-07T10:10:00Z
 
-prints a line for each payment, sorted by id, and one for each contradiction. These are three of them:
+prints a line for each payment, sorted by id, and one for each contradiction. An attempt's
+contradictions are followed by its authorities' answers that aren't overruled, by step and then by
+participant, in the order that they're listed below. These are four of the lines:
 
     P4 failed retry: attempt 2 may be sent
     P5 conflict escalate: a person must look at attempt 1
       attempt 1: the credit is reported as both succeeded and failed
+      attempt 1 reports: sending_bank debit succeeded, receiving_bank credit failed, settlement credit succeeded
 
 The first line is about the payment's most urgent attempt. After the contradictions, each other attempt
 that needs something has a line of its own, in order of number, whether or not the payment is escalated:
 
       also reversal_due reverse: return the debit of attempt 2 to the payer
 
-That includes the first attempt that's missing from the numbers. One that's paid, failed, reversed or in
-conflict has no such line.
+That includes the first attempt that's missing from the numbers. One that's paid, failed, reversed,
+closed or in conflict has no such line.
 
 `--json` prints a line of JSON for each payment, with each attempt and who said what.
 
 Without `--now`, the clock is used. The command keeps nothing between runs, so give it all of a
-payment's messages. It exits with 0 whatever it decides. If any file or row is bad, it decides nothing
-and exits with 2.
+payment's messages and rulings. It exits with 0 whatever it decides. If any file or row is bad, it
+decides nothing and exits with 2.
 
 No cell may hold a line break, in any column or the header of any file, since two stray quotes would
 otherwise swallow the rows between them. The error gives the file and the line on which that row starts,
@@ -68,6 +71,42 @@ therefore move once, when the start passes,** even if it has been escalated by t
 | `reversed` | The credit failed, and the payer has the money back | `retry` |
 | `reversal_failed` | The credit failed, and so did the reversal | `escalate` |
 | `conflict` | Authoritative reports can't all be right, or two attempts both paid | `escalate` |
+| `closed` | Two people say that it was put right by hand | `done` |
+
+## Rulings
+
+People end a conflict or a failed reversal by ruling on it. Say that two of them find that P5's payee did
+get the money. Each adds a row to [a file of rulings](example/rulings.csv):
+
+    payment,attempt,ruling,by
+    P5,1,overrule receiving_bank credit failed,op1
+    P5,1,overrule receiving_bank credit failed,op2
+
+With `--rulings example/rulings.csv`, the command above then prints:
+
+    P5 paid done: attempt 1 reached the payee
+      attempt 1 ruling: overrule receiving_bank credit failed, by op1 and op2
+
+A ruling is in force once two different people have made it for the same attempt. Until then, its line
+ends with `awaits a second person`. A name has the form of a payment's id, but its case doesn't matter.
+To withdraw a ruling, take out its rows.
+
+- **`overrule PARTICIPANT STEP STATUS`** says that an authority's `succeeded` or `failed` was wrong. That
+  report then counts only as hearsay, so overruling one answer never supplies the other. A failed
+  reversal that's resent by hand and succeeds is a conflict, until its `failed` is overruled. A second
+  reversal is never advised.
+- **`close TROUBLE`** says that it really happened, and was put right by hand. TROUBLE is `paid_twice`,
+  `credited_and_reversed`, `credited_without_debit`, `reversed_without_debit` or `reversal_failed`. The
+  attempt is then a `conflict` while it has another contradiction, and otherwise `closed`, whatever else
+  is unknown or overruled. Close `paid_twice` on each attempt that paid.
+
+Every row has to match what the messages show before any ruling. An `overrule` needs that very report,
+from an authority on the step. A `close` needs that contradiction on that attempt, or for
+`reversal_failed`, authorities' reports that the debit succeeded and the credit and the reversal failed.
+Otherwise the command gives the file, the line and `matches nothing`, and exits with 2.
+
+In the JSON, an attempt that has rulings ends with `rulings`, each with `ruling`, `by` and `in_force`.
+Its `reports` still has what was overruled. Its findings and contradictions are those after the rulings.
 
 ## Limits
 
@@ -80,8 +119,10 @@ therefore move once, when the start passes,** even if it has been escalated by t
   escalation. One that's logged in Indian time but marked `Z` does that for 5½ hours.
 - A file that's cut between two rows can't be told from a whole one. A lost report of a credit can allow
   a retry, so **give it only files that are complete.**
+- Names are taken on trust. Anyone who can write to the file of rulings can pass for two people.
+- An overruled report stays overruled if its sender insists, since that can't be told from a repeat.
 
-[NOTES.md](NOTES.md) has the open questions and the finer rules.
+[NOTES.md](NOTES.md) has an open question and the finer rules.
 
 ## The library
 
@@ -104,12 +145,19 @@ pub fn next_attempt(table_csv: Str, now: Moment) -> Int? {
 `assessment.action` is for the most urgent attempt, and each of `assessment.attempts` has its own. An
 attempt's own `retry` or `done` only says that it has ended, so take those two from the payment alone.
 
+`ledger.rule(id, Vote { attempt, ruling, by }, policy)` records one person's ruling, such as
+`:close(:paid_twice)`, and `read_rulings` reads them from CSV. Record the messages first, or it fails with
+`MatchesNothing`. `Person.of(name)` checks a name from outside, and `assessment.rulings` lists what has
+been ruled. To withdraw a ruling, build the ledger again without it.
+
 A ledger has one owner. If several workers act on its advice, have each record its `requested` message
 in the same turn as its `assess`.
 
 ## What's proved
 
-These hold for any table and any messages, for each call of the library that returns:
+These hold for any table, messages and rulings, for each call of the library that returns. An answer
+that's overruled doesn't count here as an authority's, nor a trouble that's closed as a conflict. An
+attempt with a `close` in force is owed no reversal, has no failed one, and waits for no step.
 
 - A step is settled only by a `succeeded` or `failed` from one of its authorities. A message counts
   only for its own payment, attempt and step.
@@ -117,19 +165,21 @@ These hold for any table and any messages, for each call of the library that ret
   that the credit failed and the reversal succeeded. It's never allowed if an authority on the credit
   has said that any attempt paid the payee, and its number is one that no message has used.
 - A retry is allowed whenever every attempt has ended in one of those ways, with no gap in the numbers,
-  no conflict, and no unanswered sign that a credit went out.
+  no conflict, no `close` in force, and no unanswered sign that a credit went out.
 - The same messages, recorded in a `Payment` in any order and with any repeats, give the same
-  assessment. That whole files do too is only tested.
+  assessment before any ruling. The same evidence, with the same rulings in force, gives the same
+  standings and advice. That whole files, and the list of rulings, don't depend on order is only tested.
 - Conflicting authoritative reports are escalated, and so are two attempts that both paid. No later
   message clears an attempt's conflicting reports, or takes a contradiction off its list.
 - Each of two attempts that both paid lists that contradiction, even if its credit is disputed.
-- A payment stands as `failed` or `reversed` only when a retry is allowed, and as `paid` only when it's
-  `done`.
+- A payment stands as `failed` or `reversed` only when a retry is allowed, and as `paid` or `closed`
+  only when it's `done`.
 - A reversal is advised only for an attempt whose debit is known to have succeeded and credit to have
   failed, and whose reversal nobody has requested or reported as tried.
-- A payment is `done` only if an attempt is known to be paid, and every other attempt that has a
-  message has ended too.
-- A payment is `done` whenever one attempt is paid and the rest have ended, with no gap in the numbers.
+- A payment is `done` only if an attempt is known to be paid or is closed, and every other attempt that
+  has a message has ended too.
+- A payment is `done` whenever one attempt is paid or closed and the rest have ended, with no gap in the
+  numbers.
 - A reversal that's owed is advised, unless the payment is escalated. If it fails, that's escalated.
 - Whatever the other attempts need, an attempt's own action is `reverse` exactly when it's owed a
   reversal, and is `escalate` if an owed reversal has failed or its deadline has passed. The payment is
@@ -150,6 +200,18 @@ These hold for any table and any messages, for each call of the library that ret
   authorities.
 - The ledger lists every payment that has a message, and no other.
 
+The rules above that count a deadline from a message's time are proved for payments with no rulings.
+That a ruling moves no step's start is proved too, and so are these:
+
+- An attempt is judged under a ruling exactly when two people, whose names differ by more than case,
+  have made that ruling on that attempt. So any other conflict goes to a person, whenever it arrives.
+- Rulings that only one person has made change no standing and no advice.
+- While a `close` is in force, its attempt is `closed` or a `conflict` and is never advised to be
+  reversed, and its payment is never retried.
+- Whatever is overruled, a reversal that has begun isn't advised again.
+- A ruling is refused exactly when it doesn't match what the messages show before any ruling, and then
+  nothing changes.
+
 `Payment.assess` is also proved to end and never to panic, unless memory runs out.
 
 The proofs stop at the `Message` and `Policy` values that go in, and the `Assessment` that comes out.
@@ -165,6 +227,8 @@ advised. Likewise, a reversal that's owed is advised until it has begun, and isn
   from a list about a reversal. It's proved that the ranking picks one of the most urgent, and that none
   of those is due sooner. How it breaks other ties, and that an escalation names the attempt that it
   picked, are only tested.
+- The same, under every set of rulings on one attempt and under generated ones. The lists of reports and
+  of rulings, with their order and their names, are only tested.
 - That a caller who follows the advice and records it is brought to a person or to an end, in the
   table's time, even if an attempt is missing or a message is dated in the future. If a reversal's start
   passes meanwhile, the time counts from then.
