@@ -122,8 +122,6 @@ pub proof fn is_its_messages_and_rulings(a: Attempt, b: Attempt) {
   claim a == b
 
   prove every trouble: Trouble { a.obeys(:close(trouble)) == b.obeys(:close(trouble)) }
-  prove every at in 0..5 { a.has_close(Trouble.all[at]) == b.has_close(Trouble.all[at]) }
-  prove a.closed == b.closed
   prove every step: Step { a.evidence(step) == b.evidence(step) } by {
     prove every from: Participant {
       every answer: Answer {
@@ -133,10 +131,6 @@ pub proof fn is_its_messages_and_rulings(a: Attempt, b: Attempt) {
 
     evidence.is_its_messages_and_rulings(a.evidence(step), b.evidence(step))
   }
-
-  prove a.evidence(:debit) == b.evidence(:debit)
-  prove a.evidence(:credit) == b.evidence(:credit)
-  prove a.evidence(:reversal) == b.evidence(:reversal)
 }
 
 // No later message clears a contradiction.

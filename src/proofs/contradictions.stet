@@ -22,6 +22,13 @@ pub proof fn contradictions_are_listed(
     if summary.number == number { summary == listed }
   }
 
+  // Taking the attempt's own list first keeps the proof quick.
+  prove attempt.contradictions(policy).has(contradiction)
+      == (attempt.findings(policy).shows(contradiction)
+        and not is_put_right(attempt, contradiction)) by {
+    cases contradiction
+  }
+
   prove listed.contradictions.has(contradiction)
     == if contradiction == :paid_twice {
       lists_paid_twice(attempt, payment.is_paid_twice(policy), policy)

@@ -67,7 +67,6 @@ pub proof fn a_close_moves_no_more_money(
   }
 
   spec attempt = payment.attempt(number)
-  prove attempt.obeys(:close(trouble))
   prove attempt.has_any_close()
   prove every summary in payment.summaries(policy, now) {
     if summary.number == number {
