@@ -241,4 +241,4 @@ advised. Likewise, a reversal that's owed is advised until it has begun, and isn
   at any byte has to be refused, or give only messages that were written and lose no authority.
   With stray quotes in any column, it has to be refused, or give every row.
 - Size. The command holds all payments in memory. Four million messages about a million payments took
-  about 2 s and 660 MB.
+  about 2.5 s and 870 MB. Six million, with 3.5 million rows of rulings, took about 7 s and 1.5 GB.
