@@ -1,9 +1,12 @@
 # Notes
 
 ## Open questions about the spec
-- **Should a reversal that fails after a `close` reopen the attempt?** Today it doesn't, since only
-  another contradiction does. So if two people close `paid_twice` while the refund is on its way, and
-  that refund then fails, only the JSON shows it.
+- **Should `--since` also leave out an old payment that's still open?** Today it leaves one out only if
+  its action is `done` or `retry`, as in all of the ticket's cases. Hiding a conflict, an unknown outcome
+  or a refund that's owed would break rules 4, 7 and 9, so those are printed however old they are.
+- **Should an old payment be printed if a ruling or a late file has just made it a `retry`?** Today it's
+  left out, since a ruling has no date and a message counts by its own. Only a run without `--since`, or
+  with an earlier TIME, then shows that the retry is allowed.
 
 ## Rules that must always hold
 1. Silence is never failure. A timeout, a "not found" or the passing of time settles nothing.
@@ -27,6 +30,10 @@
 12. While a `close` is in force, its attempt is never advised to be reversed, and its payment is never
     retried.
 13. A ruling is refused unless it matches what the messages show before any ruling.
+14. `--since` only chooses which payments are printed. Every row is still checked, and a payment that's
+    printed has exactly the lines that it has without the option. Without it, every payment is printed.
+15. A payment with any message dated at `--since` or later is always printed, and so is one that's open.
+16. In the text, the payments printed and the count of those left out add up to all the payments.
 
 ## Other rules
 - One authority's answer is enough. The library doesn't wait for the others, and if one of them
@@ -41,6 +48,8 @@
 - A ruling's words are in lower case, with any number of spaces or tabs between them. A bad value
   anywhere in the rulings is reported ahead of the first row that matches nothing.
 - If `--rulings` is given more than once, every file counts.
+- A ruling that awaits a second person doesn't keep an old payment that has ended from being left out.
+- `--since` may be later than `--now`. Times are compared to the microsecond, and finer digits are dropped.
 - The library checks a ruling once, against the messages so far and the table that's given with it. It
   stays in force if the payment is later assessed under another table.
 - A failed debit ends an attempt without a report on the credit, unless the credit was requested or

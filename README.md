@@ -121,8 +121,10 @@ Its `reports` still has what was overruled. Its findings and contradictions are 
   a retry, so **give it only files that are complete.**
 - Names are taken on trust. Anyone who can write to the file of rulings can pass for two people.
 - An overruled report stays overruled if its sender insists, since that can't be told from a repeat.
+- A reversal that fails after a `close` doesn't reopen the attempt. A ruling has no date, so that can't be
+  told from a failed refund which people then paid by hand. **Close only once the money is back.**
 
-[NOTES.md](NOTES.md) has an open question and the finer rules.
+[NOTES.md](NOTES.md) has the open questions and the finer rules.
 
 ## The library
 
