@@ -57,6 +57,22 @@ pub fn Ledger.ids(self) -> List<PaymentId> {
   @payments.keys().sorted()
 }
 
+// Lists the payments that the command prints with `--since`, in the order of `ids`. An old payment
+// is left out only once it has ended, since one that's open still needs somebody to act.
+pub fn Ledger.ids_since(self, since: Moment, policy: Policy, now: Moment) -> List<PaymentId> {
+  var ids = List<PaymentId>()
+  for id, payment in @payments {
+    if payment.is_recent(since) or payment.assess(policy, now).action is not :done | :retry {
+      ids.push(id)
+    }
+  }
+
+  ids.sorted()
+}
+
+// How many payments have a message.
+pub fn Ledger.size(self) -> Size { @payments.size }
+
 // A payment with no messages is unknown, as any silent payment is.
 pub fn Ledger.assess(self, id: PaymentId, policy: Policy, now: Moment) -> Assessment {
   claim result == @payment(id).assess(policy, now)

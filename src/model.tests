@@ -2,6 +2,7 @@
 import random
 import ./attempts { Contradiction, Findings, Report, Standing }
 import ./evidence { Finding }
+import ./ledger { Ledger }
 import ./messages { Answer, AttemptNumber, Event, Message, Participant, Status, Step }
 import ./output { as_text }
 import ./payments { Action, Assessment, Payment }
@@ -294,6 +295,20 @@ fn expect_agreement(messages: [Message], policy: Policy, now: Moment, votes: [Vo
   expect assessment.follow_up == lead.call.follow_up
 }
 
+// Tries `--since` just before, at and just after each message.
+fn expect_same_left_out(messages: [Message], policy: Policy, now: Moment, votes: [Vote] = []) {
+  var ledger = Ledger.new()
+  for message in messages { ledger.record("P", message) }
+  for vote in votes { ledger.rule("P", vote, policy) }
+
+  is_open = verdicts_on(messages, policy, now, votes)
+    .any(one => one.standing is not :paid | :failed | :reversed | :closed)
+  for since in messages.flat_map(message => [message.at - 1us, message.at, message.at + 1us]) {
+    is_old = messages.all(message => message.at < since)
+    expect ledger.ids_since(since, policy, now).is_empty() == (is_old and not is_open)
+  }
+}
+
 test "any messages, under any table, agree with the model" (
   drawn: List<Drawn>,
   drawn_table: DrawnTable,
@@ -390,6 +405,16 @@ test "every three attempts agree with the model" {
   for first in outcomes(1) {
     for second in outcomes(2) {
       for third in outcomes(3) { expect_agreement(first + second + third, policy, now) }
+    }
+  }
+}
+
+test "any three attempts are left out just when the model says" {
+  policy = sample_policy()
+  now = minute(each(0, 2, 900))
+  for first in outcomes(1) {
+    for second in outcomes(2) {
+      for third in outcomes(3) { expect_same_left_out(first + second + third, policy, now) }
     }
   }
 }
@@ -518,6 +543,7 @@ test "any rulings agree with the model, however they're shuffled and repeated" (
   votes = drawn_votes(messages, policy, edit rng)
   expect_same_refusals(messages, policy)
   expect_agreement(messages, policy, minute(now), votes)
+  expect_same_left_out(messages, policy, minute(now), votes)
 
   var noisy = votes + votes
   rng.shuffle(edit noisy)

@@ -11,6 +11,7 @@ import ./schedule { FollowUp, follow_up, is_late, is_overdue, starts_between, st
 pub type Payment {
   attempts: Map<AttemptNumber, Attempt> = Map(),
   votes: Votes = Votes.new(),
+  last_heard: Moment? = none,            // The latest date on any message, even a repeat.
   last_credit_found: AttemptNumber = 1,  // Only a hint, which `other_credit` checks.
 }
   // An attempt is judged under every ruling that two people have made on it, and no other.
@@ -75,7 +76,11 @@ pub fn Payment.record(edit self, message: Message) {
   claim identical(@votes, old @votes)
 
   @attempts.get_or_insert(message.attempt, Attempt {}).record(message)
+  @last_heard = max(@last_heard else message.at, message.at)
 }
+
+// Whether any message is dated at this time or later.
+pub fn Payment.is_recent(self, since: Moment) -> Bool { @last_heard is some(at) and at >= since }
 
 // A ruling has to match the messages so far, so that a slip can't hide a report that's yet to come.
 pub fn Payment.rule(edit self, vote: Vote, policy: Policy) fails MatchesNothing {

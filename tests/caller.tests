@@ -67,3 +67,15 @@ test "a caller can rule on a conflict, but not on what the messages don't show" 
   expect assessment.standing == :paid
   expect assessment.rulings.map(made => made.by) == [["op1", "op2"]]
 }
+
+test "a caller can ask which payments the command would print since a time" {
+  policy = payment_status.read_policy(table_csv.utf8_lossy())
+  entries = payment_status.read_messages(messages_csv.utf8_lossy())
+  var ledger = Ledger.new()
+  for entry in entries.reversed() { ledger.record(entry.payment, entry.message) }
+
+  // P1 was paid before this time, and P4 failed at it. The rest are open.
+  since = entries[0].message.at + 3m
+  expect ledger.ids_since(since, policy, since + 7m) == ["P2", "P3", "P4", "P5", "P6", "P7"]
+  expect ledger.size() == 7
+}
