@@ -14,13 +14,18 @@ data Options {
   messages: MessageFiles,   // CSV files of messages, in any order
   rulings: List<cli.File>,  // a CSV file of what people have ruled
   now: time.Timestamp?,     // the time to decide at, in place of the clock's
+  since: time.Timestamp?,   // leave out payments that have ended and have only earlier messages
   json: Bool,               // print a line of JSON for each payment, with its evidence
 }
 
 type MessageFiles = List<cli.File> where not it.is_empty()
 
 Options is cli.Cli {
-  authorities as "TABLE", messages as "MESSAGES", rulings as "--rulings FILE", now as "--now TIME"
+  authorities as "TABLE",
+  messages as "MESSAGES",
+  rulings as "--rulings FILE",
+  now as "--now TIME",
+  since as "--since TIME"
 }
 
 data Unreadable { message: Text }
@@ -60,13 +65,21 @@ fn main() -> u8 {
   }
 
   now = options.now.map(given => given.moment()) else Clock.now()
+  ids = match options.since {
+    some(since) => ledger.ids_since(since.moment(), policy, now)
+    none => ledger.ids()
+  }
+
+  left_out = ledger.size() - ids.size
   io.with_stdout(print => {
-    for id in ledger.ids() {
+    for id in ids {
       assessment = ledger.assess(id, policy, now)
       print(
         if options.json { output.as_json(id, assessment) } else { output.as_text(id, assessment) }
       )
     }
+
+    if left_out > 0 and not options.json { print("({left_out} left out)\n") }
   }) catch e {
     return io.report(3, "payment-status: the output is incomplete: {e}")
   }

@@ -635,6 +635,200 @@ test "a second file of rulings adds to the first" with scenarios {
   })
 }
 
+fn run_since(
+  messages: [Str],
+  since: Str = "2027-01-07T00:00:00Z",
+  flags: Str = "",
+) -> CommandResult {
+  write_file("rows", "{header}\n{messages.join("\n")}\n")
+  run_command("table rows --now 2027-01-07T10:10:00Z --since {since} {flags}")
+}
+
+test "--since leaves out old payments that have ended, and counts them" with scenarios {
+  messages = [
+    "P1,1,sending_bank,debit,succeeded,2027-01-04T09:00:01Z",
+    "P1,1,receiving_bank,credit,succeeded,2027-01-04T09:00:03Z",
+    "P2,1,sending_bank,debit,failed,2027-01-04T09:00:01Z",
+    "P3,1,sending_bank,debit,succeeded,2027-01-04T09:00:01Z",
+    "P3,1,receiving_bank,credit,failed,2027-01-04T09:00:02Z",
+    "P3,1,sending_bank,reversal,succeeded,2027-01-04T09:00:09Z",
+    "P4,1,sending_bank,debit,succeeded,2027-01-07T10:00:01Z",
+    "P4,1,receiving_bank,credit,succeeded,2027-01-07T10:00:03Z",
+    "P5,1,sending_bank,debit,succeeded,2027-01-07T10:00:01Z",
+    "P5,1,network,credit,timeout,2027-01-07T10:00:09Z",
+  ]
+  expected = """
+    P4 paid done: attempt 1 reached the payee
+    P5 credit_unknown inquire: credit of attempt 1, ask receiving_bank and settlement at 2027-01-07T10:01:31.000Z, escalate at 2027-01-07T12:00:01.000Z
+    (3 left out)
+    """
+  with_tool(() => {
+    expect run_since(messages) == CommandResult { stdout: "{expected}\n" }
+  })
+}
+
+test "a message at that very time is recent, in any time zone" with scenarios {
+  messages = [
+    "P1,1,sending_bank,debit,failed,2027-01-06T18:29:59Z",
+    "P2,1,sending_bank,debit,failed,2027-01-06T18:30:00Z",
+    "P3,1,sending_bank,debit,failed,2027-01-06T23:59:59+05:30",
+  ]
+  expected = """
+    P2 failed retry: attempt 2 may be sent
+    (2 left out)
+    """
+  with_tool(() => {
+    expect run_since(messages, "2027-01-07T00:00:00+05:30")
+      == CommandResult { stdout: "{expected}\n" }
+  })
+}
+
+test "any one message makes a payment recent, and then all of its messages count" with scenarios {
+  messages = [
+    "P1,1,sending_bank,debit,failed,2027-01-04T09:00:01Z",
+    "P1,2,sending_bank,debit,succeeded,2027-01-07T10:00:01Z",
+    "P1,2,receiving_bank,credit,succeeded,2027-01-07T10:00:03Z",
+    "P2,1,sending_bank,debit,succeeded,2027-01-04T09:00:01Z",
+    "P2,1,receiving_bank,credit,succeeded,2027-01-04T09:00:03Z",
+    "P2,1,receiving_bank,credit,succeeded,2027-01-07T10:00:00Z",
+    "P3,1,sending_bank,debit,succeeded,2027-01-04T09:00:01Z",
+    "P3,1,receiving_bank,credit,failed,2027-01-04T09:00:02Z",
+    "P3,1,settlement,credit,succeeded,2027-01-07T10:00:00Z",
+    "P4,1,sending_bank,debit,succeeded,2027-01-04T09:00:01Z",
+    "P4,1,receiving_bank,credit,succeeded,2027-01-04T09:00:03Z",
+    "P4,1,us,credit,inquired,2027-01-07T10:00:00Z",
+    "P5,1,sending_bank,debit,succeeded,2027-01-04T09:00:01Z",
+    "P5,1,receiving_bank,credit,succeeded,2027-01-04T09:00:03Z",
+    "P5,1,network,credit,not_found,2027-01-07T10:00:00Z",
+  ]
+  expected = """
+    P1 paid done: attempt 2 reached the payee
+    P2 paid done: attempt 1 reached the payee
+    P3 conflict escalate: a person must look at attempt 1
+      attempt 1: the credit is reported as both succeeded and failed
+      attempt 1 reports: sending_bank debit succeeded, receiving_bank credit failed, settlement credit succeeded
+    P4 paid done: attempt 1 reached the payee
+    P5 paid done: attempt 1 reached the payee
+    """
+  with_tool(() => {
+    expect run_since(messages) == CommandResult { stdout: "{expected}\n" }
+  })
+}
+
+test "a ruling doesn't make a payment recent" with scenarios {
+  messages = [
+    "P1,1,sending_bank,debit,succeeded,2027-01-04T09:00:01Z",
+    "P1,1,receiving_bank,credit,failed,2027-01-04T09:00:02Z",
+    "P1,1,settlement,credit,succeeded,2027-01-04T09:00:09Z",
+    "P2,1,sending_bank,debit,succeeded,2027-01-04T09:00:01Z",
+    "P2,1,receiving_bank,credit,failed,2027-01-04T09:00:02Z",
+    "P2,1,sending_bank,reversal,failed,2027-01-04T09:00:09Z",
+  ]
+  rulings = [
+    "P1,1,overrule receiving_bank credit failed,op1",
+    "P1,1,overrule receiving_bank credit failed,op2",
+    "P2,1,close reversal_failed,op1",
+    "P2,1,close reversal_failed,op2",
+  ]
+  with_tool(() => {
+    write_file("ruled", "{rulings_header}\n{rulings.join("\n")}\n")
+    expect run_since(messages, flags: "--rulings ruled")
+      == CommandResult { stdout: "(2 left out)\n" }
+  })
+}
+
+test "--json leaves out the same payments, and has no count" with scenarios {
+  messages = [
+    "P1,1,sending_bank,debit,succeeded,2027-01-04T09:00:01Z",
+    "P1,1,receiving_bank,credit,succeeded,2027-01-04T09:00:03Z",
+    "P2,1,sending_bank,debit,failed,2027-01-07T10:00:01Z",
+  ]
+  expected = `{"payment":"P2","standing":"failed","action":"retry","attempt":2,`
+    + `"attempts":[{"number":1,"standing":"failed","contradictions":[],`
+    + `"debit":{"finding":"failed","reports":{"sending_bank":["failed"]}},`
+    + `"credit":{"finding":"unknown","reports":{}},"reversal":{"finding":"unknown","reports":{}}}]}`
+  with_tool(() => {
+    expect run_since(messages, flags: "--json") == CommandResult { stdout: "{expected}\n" }
+  })
+}
+
+test "an old payment's bad row or ruling refuses the run, as a bad --since does" with scenarios {
+  messages = [
+    "P1,1,sending_bank,debit,succeeded,2027-01-04T09:00:01Z",
+    "P1,1,receiving_bank,credit,succeeded,2027-01-04T09:00:03Z",
+    "P2,1,sending_bank,debit,failed,2027-01-07T10:00:01Z",
+  ]
+  with_tool(() => {
+    write_file("ruled", "{rulings_header}\nP1,1,close paid_twice,op1\n")
+    refusals = [
+      (run_since(messages, flags: "--rulings ruled"), "matches nothing"),
+      (run_since(messages + ["P1,1,settlement,credit,ok,2027-01-04T09:00:09Z"]), "line 5"),
+      (run_since(messages, "yesterday"), "--since"),
+    ]
+    for (refused, reason) in refusals {
+      expect refused.exit_code == 2 and refused.stdout == "" and refused.stderr.contains(reason)
+    }
+  })
+}
+
+test "old payments that are still open are printed in full" with scenarios {
+  with_tool(() => {
+    command = "table messages settlement --now 2027-01-07T10:10:00Z"
+    open = run_command(command).stdout
+      .lines()
+      .filter(line => not line.starts_with("P1 ") and not line.starts_with("P4 "))
+    expect run_command("{command} --since 2027-01-08T00:00:00Z")
+      == CommandResult { stdout: "{open.join("\n")}\n(2 left out)\n" }
+  })
+}
+
+test "with any rows and any --since, each payment is printed in full or counted" (
+  rows: List<DrawnRow>,
+  now: Minutes,
+  since: Minutes,
+) with scenarios {
+  policy = input.read_policy(table_file.utf8_lossy())
+
+  // Random messages seldom end a payment, so most payments here start out paid or failed.
+  ended = [
+    (
+      Id.upper,
+      Drawn { attempt: 1, step: :debit, event: :reported(:settlement, :succeeded), at: 0 },
+    ),
+    (
+      Id.upper,
+      Drawn { attempt: 1, step: :credit, event: :reported(:settlement, :succeeded), at: 0 },
+    ),
+    (Id.lower, Drawn { attempt: 1, step: :debit, event: :reported(:settlement, :failed), at: 0 }),
+  ]
+  all = rows + ended.map(((id, drawn)) => DrawnRow { id, drawn, is_in_second_file: false })
+  var text = "", json_lines = "", left_out = 0
+  for id in Id.all {
+    messages = all.filter(row => row.id == id).map(row => row.drawn.message())
+    if messages.is_empty() { continue }
+    assessment = Payment.of(messages).assess(policy, minute(now))
+    if messages.all(message => message.at < minute(since))
+        and assessment.attempts.all(one => one.standing is :paid | :failed | :reversed) {
+      left_out += 1
+      continue
+    }
+
+    text.add(output.as_text(id.text, assessment))
+    json_lines.add(output.as_json(id.text, assessment))
+  }
+
+  if left_out > 0 { text.add("({left_out} left out)\n") }
+  with_tool(() => {
+    write_file("forwards", as_csv(all))
+    write_file("backwards", as_csv(all.reversed()))
+    for files in ["forwards", "backwards", "forwards backwards"] {
+      command = "table {files} --now {minute(now)} --since {minute(since)}"
+      expect run_command(command) == CommandResult { stdout: text }
+      expect run_command("{command} --json") == CommandResult { stdout: json_lines }
+    }
+  })
+}
+
 test "the command line is checked" with scenarios {
   with_tool(() => {
     expect run_command(each("", "table", "table messages --now soon")).exit_code == 2

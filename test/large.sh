@@ -35,6 +35,11 @@ done
 grep -qx "LONG failed retry: attempt $((count + 1)) may be sent" out
 test "$("$PROGRAM" table.csv messages.csv --now $now --json | wc -l)" -eq $((count + 1))
 
+# Once every payment is old, only those that are open are printed. Until then, they all are.
+"$PROGRAM" table.csv messages.csv --now $now --since 2027-01-07T10:00:00Z | cmp - out
+"$PROGRAM" table.csv reordered.csv --now $now --since $now > recent
+{ grep -v -e ' paid done:' -e '^LONG ' out; echo "($((count / 4 + 1)) left out)"; } | cmp - recent
+
 # Every dispute is ruled on, one of them by many people. So is a payment that fails many times,
 # and is then paid as many.
 awk -v count="$count" -v header="$header" 'BEGIN {
