@@ -28,6 +28,14 @@ pub fn Ledger.record(edit self, id: PaymentId, message: Message) {
     }
   }
 
+  // Any message makes its own payment recent, up to its date, and no other.
+  claim every other: PaymentId {
+    every since: Moment {
+      @payment(other).is_recent(since)
+        == (other == id and message.at >= since or (old self).payment(other).is_recent(since))
+    }
+  }
+
   // A payment that has been heard of stays on the list.
   claim every other: PaymentId { @has(other) == (other == id or (old self).has(other)) }
 
@@ -45,6 +53,11 @@ pub fn Ledger.rule(edit self, id: PaymentId, vote: Vote, policy: Policy) fails M
       and (succeeds and other == id or identical(@payment(other), (old self).payment(other)))
   }
 
+  // It has no date, so it makes no payment recent or old.
+  claim every since: Moment {
+    @payment(id).is_recent(since) == (old self).payment(id).is_recent(since)
+  }
+
   edit payment = @payments.get(id)
     else fail MatchesNothing { attempt: vote.attempt, ruling: vote.ruling }
   payment.rule(vote, policy)
@@ -60,6 +73,13 @@ pub fn Ledger.ids(self) -> List<PaymentId> {
 // Lists the payments that the command prints with `--since`, in the order of `ids`. An old payment
 // is left out only once it has ended, since one that's open still needs somebody to act.
 pub fn Ledger.ids_since(self, since: Moment, policy: Policy, now: Moment) -> List<PaymentId> {
+  claim every id: PaymentId {
+    result.has(id)
+      == (@has(id)
+        and (@payment(id).is_recent(since)
+          or @payment(id).assess(policy, now).action is not :done | :retry))
+  }
+
   var ids = List<PaymentId>()
   for id, payment in @payments {
     if payment.is_recent(since) or payment.assess(policy, now).action is not :done | :retry {
@@ -86,3 +106,22 @@ pub fn Ledger.assess(self, id: PaymentId, policy: Policy, now: Moment) -> Assess
 pub spec fn Ledger.payment(self, id: PaymentId) -> Payment { @payments.get(id) else Payment.new() }
 
 pub spec fn Ledger.has(self, id: PaymentId) -> Bool { @payments.has(id) }
+
+// Leaving a payment out hides no conflict, no unknown outcome and no money that's stuck.
+pub proof fn nothing_open_is_left_out(
+  ledger: Ledger,
+  id: PaymentId,
+  since: Moment,
+  policy: Policy,
+  now: Moment,
+) {
+  require ledger.ids_since(since, policy, now) returns _
+  require ledger.has(id), not ledger.ids_since(since, policy, now).has(id)
+
+  spec payment = ledger.payment(id)
+  claim every summary in payment.assess(policy, now).attempts {
+    summary.standing is :paid | :failed | :reversed | :closed
+  } by {
+    payments.each_attempt_is_advised(payment, summary, policy, now)
+  }
+}

@@ -60,6 +60,9 @@ pub fn Payment.of(messages: [Message]) -> Payment {
   }
 
   claim identical(result.votes, Votes.new())
+  claim every since: Moment {
+    result.is_recent(since) == any message in messages { message.at >= since }
+  }
 
   var payment = Payment.new()
   for message in messages { payment.record(message) }
@@ -74,6 +77,9 @@ pub fn Payment.record(edit self, message: Message) {
   }
 
   claim identical(@votes, old @votes)
+  claim every since: Moment {
+    @is_recent(since) == (message.at >= since or (old self).is_recent(since))
+  }
 
   @attempts.get_or_insert(message.attempt, Attempt {}).record(message)
   @last_heard = max(@last_heard else message.at, message.at)
@@ -88,6 +94,7 @@ pub fn Payment.rule(edit self, vote: Vote, policy: Policy) fails MatchesNothing 
   claim if fails { identical(self, old self) }
   claim @has_heard_the_same(old self)
   claim if succeeds { @votes.is_after(old @votes, vote) }
+  claim @last_heard == old @last_heard
 
   refusal = MatchesNothing { attempt: vote.attempt, ruling: vote.ruling }
   if not @attempt(vote.attempt).matches(vote.ruling, policy) { fail refusal }
