@@ -28,6 +28,17 @@ closed or in conflict has no such line.
 
 `--json` prints a line of JSON for each payment, with each attempt and who said what.
 
+`--since TIME` leaves out old payments that have ended. With `--since 2027-01-07T10:05:00Z`, the command
+above prints neither P1 nor P4, and ends with a line that counts them:
+
+    (2 left out)
+
+A payment is old if all of its messages are dated before TIME, which is written as for `--now`. Any one
+message at TIME or later makes it recent, even a repeat, but a ruling doesn't. **An old payment is left
+out only if its action is `done` or `retry`.** One that's still open, such as P5, is printed however old it
+is. What's printed keeps its lines and its order, and every row is still checked. The JSON leaves out the
+same payments and has no count, and nor has the text if none is left out.
+
 Without `--now`, the clock is used. The command keeps nothing between runs, so give it all of a
 payment's messages and rulings. It exits with 0 whatever it decides. If any file or row is bad, it
 decides nothing and exits with 2.
@@ -119,6 +130,8 @@ Its `reports` still has what was overruled. Its findings and contradictions are 
   escalation. One that's logged in Indian time but marked `Z` does that for 5½ hours.
 - A file that's cut between two rows can't be told from a whole one. A lost report of a credit can allow
   a retry, so **give it only files that are complete.**
+- `--since` goes by the messages' dates, and not by when they arrived. If a ruling or a late file ends an
+  old payment, it's left out from then on, even if it may now be retried. Run without `--since` to see it.
 - Names are taken on trust. Anyone who can write to the file of rulings can pass for two people.
 - An overruled report stays overruled if its sender insists, since that can't be told from a repeat.
 - A reversal that fails after a `close` doesn't reopen the attempt. A ruling has no date, so that can't be
@@ -151,6 +164,9 @@ attempt's own `retry` or `done` only says that it has ended, so take those two f
 `:close(:paid_twice)`, and `read_rulings` reads them from CSV. Record the messages first, or it fails with
 `MatchesNothing`. `Person.of(name)` checks a name from outside, and `assessment.rulings` lists what has
 been ruled. To withdraw a ruling, build the ledger again without it.
+
+`ledger.ids_since(since, policy, now)` lists the payments that the command would print with `--since`.
+`ledger.ids()` lists them all, and `ledger.size()` counts them all.
 
 A ledger has one owner. If several workers act on its advice, have each record its `requested` message
 in the same turn as its `assess`.
@@ -201,6 +217,9 @@ attempt with a `close` in force is owed no reversal, has no failed one, and wait
 - A payment's `wait` or `inquire` names an attempt, the step that it's waiting for, and that step's
   authorities.
 - The ledger lists every payment that has a message, and no other.
+- A payment is recent exactly when one of its own messages is dated at the given time or later, whatever
+  is ruled. `ids_since` leaves a payment out exactly when it isn't recent and is `done` or may be retried.
+  So each attempt that's listed for a payment that's left out is paid, failed, reversed or closed.
 
 The rules above that count a deadline from a message's time are proved for payments with no rulings.
 That a ruling moves no step's start is proved too, and so are these:
@@ -242,5 +261,7 @@ advised. Likewise, a reversal that's owed is advised until it has begun, and isn
   split, reordered or repeated, the command has to print what the library decides. A file that's cut
   at any byte has to be refused, or give only messages that were written and lose no authority.
   With stray quotes in any column, it has to be refused, or give every row.
+- That with `--since`, the command prints each payment once, in full and in order, or else counts it.
 - Size. The command holds all payments in memory. Four million messages about a million payments took
   about 2.5 s and 870 MB. Six million, with 3.5 million rows of rulings, took about 7 s and 1.5 GB.
+  `--since` saves time on printing, but no memory.
