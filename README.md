@@ -173,72 +173,89 @@ in the same turn as its `assess`.
 
 ## What's proved
 
-These hold for any table, messages and rulings, for each call of the library that returns. An answer
-that's overruled doesn't count here as an authority's, nor a trouble that's closed as a conflict. An
-attempt with a `close` in force is owed no reversal, has no failed one, and waits for no step.
+These hold for any table, messages and rulings, for each call of the library that returns, except where
+a rule says otherwise. Here, an overruled answer isn't an authority's, and a closed trouble isn't a
+conflict. A `closed` attempt has ended: it waits for no step, and no reversal of it is owed or has failed.
 
-- A step is settled only by a `succeeded` or `failed` from one of its authorities. A message counts
-  only for its own payment, attempt and step.
+**Evidence and conflicts**
+
+- A step is settled only by a `succeeded` or `failed` from one of its authorities. A report is evidence
+  only about its own payment, attempt and step.
+- A `Payment` that's given the same messages, in any order and with any repeats, has the same assessment.
+  With the same rulings in force as well, it has the same standings and advice. That the printed output
+  and the list of rulings don't depend on order is only tested.
+- Conflicting authoritative reports are escalated, and so are two attempts that both paid. No later
+  message clears an attempt's conflicting reports, or takes a contradiction off its list.
+- Each of two attempts that both paid lists that contradiction, even if its credit is disputed.
+
+**Retrying, reversing and finishing**
+
 - A retry is allowed only if an authority says, of every earlier attempt, that the debit failed, or
   that the credit failed and the reversal succeeded. It's never allowed if an authority on the credit
   has said that any attempt paid the payee, and its number is one that no message has used.
 - A retry is allowed whenever every attempt has ended in one of those ways, with no gap in the numbers,
   no conflict, no `close` in force, and no unanswered sign that a credit went out.
-- The same messages, recorded in a `Payment` in any order and with any repeats, give the same
-  assessment before any ruling. The same evidence, with the same rulings in force, gives the same
-  standings and advice. That whole files, and the list of rulings, don't depend on order is only tested.
-- Conflicting authoritative reports are escalated, and so are two attempts that both paid. No later
-  message clears an attempt's conflicting reports, or takes a contradiction off its list.
-- Each of two attempts that both paid lists that contradiction, even if its credit is disputed.
-- A payment stands as `failed` or `reversed` only when a retry is allowed, and as `paid` or `closed`
-  only when it's `done`.
 - A reversal is advised only for an attempt whose debit is known to have succeeded and credit to have
   failed, and whose reversal nobody has requested or reported as tried.
-- A payment is `done` only if an attempt is known to be paid or is closed, and every other attempt that
-  has a message has ended too.
-- A payment is `done` whenever one attempt is paid or closed and the rest have ended, with no gap in the
-  numbers.
 - A reversal that's owed is advised, unless the payment is escalated. If it fails, that's escalated.
+- A payment is `done` only if an attempt is known to be paid or is closed, and every attempt has ended.
+  It's `done` whenever that's so, unless there's a conflict or a gap in the numbers.
+- A payment stands as `failed` or `reversed` only when a retry is allowed, and as `paid` or `closed`
+  only when it's `done`. It's never `done` or retried while any attempt that's listed is open.
 - Whatever the other attempts need, an attempt's own action is `reverse` exactly when it's owed a
-  reversal, and is `escalate` if an owed reversal has failed or its deadline has passed. The payment is
-  never `done` or retried while any attempt that's listed is open. The rest of an attempt's own advice,
-  and printing it, are only tested.
-- If the step that an attempt is waiting for stays unknown, the payment is escalated `escalate_after`
-  from the step's start. For a debit or a credit, no other message and no later run puts that off.
-- Once a reversal's start has passed, and while it's the step that's unknown, its deadline is exactly
-  `escalate_after` from that start, whatever the order of the messages and however often they're
-  repeated. While the start is in the future, any message about the reversal sets a deadline.
-- Once every `escalate_after` has passed since an attempt's last message, the attempt is paid, has
-  ended or is owed a reversal, or else the payment is escalated.
+  reversal. It's `escalate` if that reversal has failed, or if the step that it's waiting for is past its
+  deadline. The rest of an attempt's own advice is only tested.
+
+**Waiting and escalating**
+
 - A payment is escalated only for a conflict, a failed reversal or a step that's past its deadline. That
   holds until the year 20237, where Stet's times stop.
 - A payment's `wait` ends in the future, no further off than the step's `escalate_after`, and no later
   than any attempt's deadline.
 - A payment's `wait` or `inquire` names an attempt, the step that it's waiting for, and that step's
   authorities.
-- The ledger lists every payment that has a message, and no other.
-- A payment is recent exactly when one of its own messages is dated at the given time or later, whatever
-  is ruled. `ids_since` leaves a payment out exactly when it isn't recent and is `done` or may be retried.
-  So each attempt that's listed for a payment that's left out is paid, failed, reversed or closed.
 
-The rules above that count a deadline from a message's time are proved for payments with no rulings.
-That a ruling moves no step's start is proved too, and so are these:
+The next three are proved for payments with no rulings. It's also proved that a ruling moves no step's start.
 
+- If the step that an attempt is waiting for stays unknown, the payment is escalated `escalate_after`
+  from the step's start. For a debit or a credit, no other message and no later run puts that off.
+- Once a reversal that's awaited has started, its deadline is exactly `escalate_after` from that start,
+  however the messages are ordered or repeated. While the start is in the future, any message about the
+  reversal sets a deadline.
+- Once every `escalate_after` has passed since an attempt's last message, the attempt has ended or is
+  owed a reversal, or else the payment is escalated.
+
+A deadline needs a message to count from. So an attempt that's missing from the numbers has none, and
+one whose messages are all dated in the future has a late one, until you record the inquiry that's
+advised. A reversal that's owed has no deadline until it has begun.
+
+**Rulings**
+
+- A ruling is refused exactly when it doesn't match what the messages show before any ruling, and then
+  nothing changes.
 - An attempt is judged under a ruling exactly when two people, whose names differ by more than case,
-  have made that ruling on that attempt. So any other conflict goes to a person, whenever it arrives.
+  have made that ruling on that attempt. Any other conflict goes to a person, whenever it arrives.
 - Rulings that only one person has made change no standing and no advice.
 - While a `close` is in force, its attempt is `closed` or a `conflict` and is never advised to be
   reversed, and its payment is never retried.
 - Whatever is overruled, a reversal that has begun isn't advised again.
-- A ruling is refused exactly when it doesn't match what the messages show before any ruling, and then
-  nothing changes.
+
+What a ruling does is proved for a `Payment`. The command goes through a `Ledger`, which is proved to
+refuse the same rulings and to leave other payments alone. **That the ledger records an accepted ruling
+just as it was given, and changes nothing else in that payment, is only tested.**
+
+**Listing payments**
+
+- The ledger lists every payment that has a message, and no other.
+- A payment is recent exactly when one of its own messages is dated at the given time or later, whatever
+  is ruled.
+- `ids_since` leaves a payment out exactly when it isn't recent and its action is `done` or `retry`.
+  So it never leaves out a payment with an open attempt.
 
 `Payment.assess` is also proved to end and never to panic, unless memory runs out.
 
-The proofs stop at the `Message` and `Policy` values that go in, and the `Assessment` that comes out.
-A deadline needs a message to count from. So an attempt that's missing from the numbers has none, and
-one whose messages are all dated in the future has a late one, until you record the inquiry that's
-advised. Likewise, a reversal that's owed is advised until it has begun, and isn't itself escalated.
+The proofs stop at the `Message`, `Vote` and `Policy` values that go in, and the `Assessment` that comes
+out. Reading the files and printing the answers are only tested.
 
 ## What's only tested
 
