@@ -4,7 +4,9 @@ import ./payments { Assessment, Payment }
 import ./policy { Policy }
 import ./rulings { MatchesNothing, Vote }
 
-pub type PaymentId = Text where not it.is_empty()
+// An id with a space or a hidden character in it could look like another payment's, and split that
+// payment's evidence in two.
+pub type PaymentId = Text where not it.is_empty() and it.bytes.all(byte => byte is '!'..='~')
 
 pub type Ledger { payments: Map<PaymentId, Payment> = Map() }
 
