@@ -34,6 +34,7 @@
     printed has exactly the lines that it has without the option. Without it, every payment is printed.
 15. A payment with any message dated at `--since` or later is always printed, and so is one that's open.
 16. In the text, the payments printed and the count of those left out add up to all the payments.
+17. The library holds no payment under an id that a file couldn't give.
 
 ## Other rules
 - One authority's answer is enough. The library doesn't wait for the others, and if one of them
@@ -64,8 +65,7 @@
   the overdue attempt that was due first.
 - Every message counts as evidence, even if it's dated after `now`. If a step has no message to count
   from that's dated `now` or earlier, an inquiry is due at once, and recording it starts the clock.
-- In a file, a payment's id is printable ASCII with no spaces, and its case matters. Spaces around a
-  cell and extra columns are ignored, but no two columns may have the same name.
+- In a file, spaces around a cell and extra columns are ignored, but no two columns may have the same name.
 - A line break in a cell is an LF or a CR between its quotes, even at its edge. It's reported ahead of
   a bad value or a short row anywhere in that file. A quote that's never closed, a quote in the middle
   of a cell and a lone CR outside quotes each have an error of their own.

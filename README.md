@@ -157,6 +157,12 @@ pub fn next_attempt(table_csv: Str, now: Moment) -> Int? {
 }
 ```
 
+An id has to be one that a file could give: printable ASCII, with no spaces, and not empty. **Check an id
+from outside with `payment_status.PaymentId.of(text)`,** which gives `none` for any other, and trims nothing.
+Given such an id, `ledger.record` fails with `InvalidId`, which you can `catch`, and records nothing.
+`ledger.assess`, `as_text` and `as_json` fail in the same way, and `ledger.rule` with `MatchesNothing`.
+A refused message may be the one that says that money moved, so mend its id before you act on any advice.
+
 `assessment.action` is for the most urgent attempt, and each of `assessment.attempts` has its own. An
 attempt's own `retry` or `done` only says that it has ended, so take those two from the payment alone.
 
@@ -246,6 +252,8 @@ just as it was given, and changes nothing else in that payment, is only tested.*
 
 **Listing payments**
 
+- The ledger records a message exactly when its id is printable ASCII, with no spaces, and not empty.
+  Otherwise nothing changes, so it holds no payment under any other id.
 - The ledger lists every payment that has a message, and no other.
 - A payment is recent exactly when one of its own messages is dated at the given time or later, whatever
   is ruled.
@@ -278,6 +286,7 @@ out. Reading the files and printing the answers are only tested.
   split, reordered or repeated, the command has to print what the library decides. A file that's cut
   at any byte has to be refused, or give only messages that were written and lose no authority.
   With stray quotes in any column, it has to be refused, or give every row.
+- That `as_text` and `as_json` refuse just the ids that a file couldn't give.
 - That with `--since`, the command prints each payment once, in full and in order, or else counts it.
 - Size. The command holds all payments in memory. Four million messages about a million payments took
   about 2.5 s and 870 MB. Six million, with 3.5 million rows of rulings, took about 7 s and 1.5 GB.

@@ -16,6 +16,7 @@ import ./src/schedule
 
 pub type Ledger = ledger.Ledger
 pub type PaymentId = ledger.PaymentId
+pub type InvalidId = ledger.InvalidId
 pub type Payment = payments.Payment
 
 // The table of authorities.
@@ -65,6 +66,10 @@ pub fn read_messages(text: Str) -> List<Entry> fails InvalidInput { input.read_m
 
 pub fn read_rulings(text: Str) -> List<RulingEntry> fails InvalidInput { input.read_rulings(text) }
 
-pub fn as_text(id: Str, assessment: Assessment) -> Text { output.as_text(id, assessment) }
+pub fn as_text(id: Str, assessment: Assessment) -> Text fails InvalidId {
+  output.as_text(ledger.checked_id(id), assessment)
+}
 
-pub fn as_json(id: Str, assessment: Assessment) -> Text { output.as_json(id, assessment) }
+pub fn as_json(id: Str, assessment: Assessment) -> Text fails InvalidId {
+  output.as_json(ledger.checked_id(id), assessment)
+}

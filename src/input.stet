@@ -176,15 +176,9 @@ fn Row.delay(self, column: Str) -> Delay {
   fail @invalid(column, "a time above zero, such as 90s, 15m or 24h")
 }
 
-// An id with a space or a hidden character in it could look like another payment's, and split that
-// payment's evidence in two.
 fn Row.payment(self) -> PaymentId {
-  id = @cell("payment")
-  if id.is_empty() or id.bytes.any(byte => byte is not '!'..='~') {
-    fail @invalid("payment", "an id made of ASCII letters, digits or punctuation")
-  }
-
-  id
+  PaymentId.of(@cell("payment"))
+    else fail @invalid("payment", "an id made of ASCII letters, digits or punctuation")
 }
 
 fn Row.attempt(self) -> AttemptNumber {

@@ -8,6 +8,17 @@ import ./rulings { MatchesNothing, Vote }
 // payment's evidence in two.
 pub type PaymentId = Text where not it.is_empty() and it.bytes.all(byte => byte is '!'..='~')
 
+// The text that was given as an id isn't a `PaymentId`.
+pub data InvalidId {}
+
+InvalidId is Shown {
+  fn text(self) -> Text {
+    "a payment's id should be made of ASCII letters, digits or punctuation"
+  }
+}
+
+pub fn checked_id(id: Str) -> PaymentId fails InvalidId { PaymentId.of(id) else fail InvalidId {} }
+
 pub type Ledger { payments: Map<PaymentId, Payment> = Map() }
 
 pub fn Ledger.new() -> Ledger {
@@ -17,7 +28,11 @@ pub fn Ledger.new() -> Ledger {
 }
 
 // Messages may come in any order, and any number of times.
-pub fn Ledger.record(edit self, id: PaymentId, message: Message) {
+pub fn Ledger.record(edit self, id: Str, message: Message) fails InvalidId {
+  // Just the ids that a file could give are taken, and a refusal records nothing.
+  claim succeeds == (id.size > 0 and every byte in id.bytes { ' ' < byte < 127 })
+  claim if fails { identical(self, old self) }
+
   // A message is evidence about its own attempt of its own payment, and no other.
   claim every other: PaymentId {
     every number: AttemptNumber {
@@ -41,12 +56,12 @@ pub fn Ledger.record(edit self, id: PaymentId, message: Message) {
   // A payment that has been heard of stays on the list.
   claim every other: PaymentId { @has(other) == (other == id or (old self).has(other)) }
 
-  @payments.get_or_insert(id, Payment.new()).record(message)
+  @payments.get_or_insert(checked_id(id), Payment.new()).record(message)
 }
 
 // Votes may come in any order, and any number of times, but only after the messages that they're
-// about. To withdraw one, build the ledger again without it.
-pub fn Ledger.rule(edit self, id: PaymentId, vote: Vote, policy: Policy) fails MatchesNothing {
+// about. To withdraw one, build the ledger again without it. An invalid id matches nothing.
+pub fn Ledger.rule(edit self, id: Str, vote: Vote, policy: Policy) fails MatchesNothing {
   claim succeeds == (old self).payment(id).allows(vote, policy)
 
   // A vote is about its own payment, and adds none to the list.
@@ -96,16 +111,17 @@ pub fn Ledger.ids_since(self, since: Moment, policy: Policy, now: Moment) -> Lis
 pub fn Ledger.size(self) -> Size { @payments.size }
 
 // A payment with no messages is unknown, as any silent payment is.
-pub fn Ledger.assess(self, id: PaymentId, policy: Policy, now: Moment) -> Assessment {
-  claim result == @payment(id).assess(policy, now)
+pub fn Ledger.assess(self, id: Str, policy: Policy, now: Moment) -> Assessment fails InvalidId {
+  claim succeeds == (PaymentId.of(id) is not none)
+  claim if succeeds { result == @payment(id).assess(policy, now) }
 
-  match @payments.get(id) {
+  match @payments.get(checked_id(id)) {
     some(payment) => payment.assess(policy, now)
     none => Payment.new().assess(policy, now)
   }
 }
 
-pub spec fn Ledger.payment(self, id: PaymentId) -> Payment { @payments.get(id) else Payment.new() }
+pub spec fn Ledger.payment(self, id: Str) -> Payment { @payments.get(id) else Payment.new() }
 
 pub spec fn Ledger.has(self, id: PaymentId) -> Bool { @payments.has(id) }
 
