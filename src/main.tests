@@ -635,6 +635,28 @@ test "a second file of rulings adds to the first" with scenarios {
   })
 }
 
+test "a row that's appended to a header with no line end refuses the run" with scenarios {
+  (flag, joined) = each(
+    ("", "{header},noteP4,1,settlement,credit,succeeded,2027-01-07T10:05:00Z,ok\n"),
+    (
+      "--rulings",
+      "attempt,payment,ruling,by,reason1,P4,overrule sending_bank debit failed,op1,statement\n",
+    ),
+  )
+  with_tool(() => {
+    write_file("rows", "{header}\nP4,1,sending_bank,debit,failed,2027-01-07T10:00:00Z\n")
+    write_file("empty", "{header},note")
+    expect run_command("table rows empty")
+      == CommandResult { stdout: "P4 failed retry: attempt 2 may be sent\n" }
+
+    write_file("joined", joined)
+    expect run_command("table rows {flag} joined") == CommandResult {
+      exit_code: 2,
+      stderr: "payment-status: joined: there's a row in the header, so a line end or the header itself is missing\n",
+    }
+  })
+}
+
 fn run_since(
   messages: [Str],
   since: Str = "2027-01-07T00:00:00Z",
