@@ -314,3 +314,54 @@ test "messages still need no line end after an extra column called by" {
   expect messages_error("{header.trim()},by\nP1,1,us,debit,requested,1970-01-01T00:00:00Z,op1")
     == "accepted"
 }
+
+// Each column takes a turn at being first, since a lost line end spoils the cell that follows it.
+// Bit n of `lost` says that line n has lost its end.
+fn with_lost_line_ends(lines: [Text], first_column: Size, lost: Int) -> Text {
+  var text = ""
+  for at, line in lines {
+    var cells = line.split(',').list()
+    cells.swap(0, first_column)
+    text.add(cells.join(","))
+    if ((lost >> at) & 1) == 0 { text.add("\n") }
+  }
+
+  text
+}
+
+test "no message or ruling is passed over, whichever line ends are lost" {
+  is_rulings = each(false, true)
+  (heading, row) = if is_rulings {
+    (rulings_header, "close paid_twice,op#")
+  } else {
+    (header, "us,debit,requested,2027-01-07T10:00:0#Z")
+  }
+
+  // Rows that share no value can't be given away by two columns with the same name.
+  other = row
+    .replace("paid_twice", "reversal_failed")
+    .replace("us,debit,requested", "network,credit,pending")
+  (names, notes) = each(("", ""), (",note", ",n#"), (",", ","), (",a,b", ",n#,n#"))
+  row_count = each(1..=5)
+  var lines: List<Text> = [heading.trim() + names]
+  for number in 1..=row_count {
+    cells = if number == 1 { row } else { other[..] }
+    lines.push("P#,#,{cells}{notes}".replace("#", "{number}"))
+  }
+
+  for first_column in 0..=lines[0].count(",") {
+    for lost in 0..1 << lines.size {
+      text = with_lost_line_ends(lines, first_column, lost)
+      rows_read = (if is_rulings {
+        read_rulings(text).size
+      } else {
+        read_messages(text).size
+      }) catch _ {
+        expect lost != 0
+        continue
+      }
+
+      expect rows_read == row_count
+    }
+  }
+}
