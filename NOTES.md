@@ -69,5 +69,8 @@
 - A line break in a cell is an LF or a CR between its quotes, even at its edge. It's reported ahead of
   a bad value or a short row anywhere in that file. A quote that's never closed, a quote in the middle
   of a cell and a lone CR outside quotes each have an error of their own.
+- A file that has rows is refused for a `row in the header` only if the header reads as a shorter one with
+  rows joined to it: a valid `attempt`, and `at` or `ruling`, stand just where the first row's would. The
+  first column isn't looked at. Otherwise its extra columns may be named by numbers, times or rulings.
 - A file with no line end after its last row is refused if it stops in a `payment`, an `attempt`, the
   `authorities`, a ruling's `by` or a time zone such as `+05`, since that cell may have been cut short.

@@ -47,6 +47,10 @@ No cell may hold a line break, in any column or the header of any file, since tw
 otherwise swallow the rows between them. The error gives the file and the line on which that row starts,
 and the library refuses such text too. A quoted cell may hold commas and doubled quotes.
 
+A row that's appended to a header with no line end would pass for more columns. So a file of messages or
+rulings that has no rows is refused, with `row in the header`, if any name in its header would be a valid
+`attempt`, `at` or `ruling`. The library refuses such text too.
+
 **The table** ([example](example/table.csv)) has a row each for `debit`, `credit` and `reversal`.
 
 | Column | Meaning |
@@ -285,7 +289,7 @@ out. Reading the files and printing the answers are only tested.
 - Reading CSV, the order of the output and the exit codes. On generated files, however the rows are
   split, reordered or repeated, the command has to print what the library decides. A file that's cut
   at any byte has to be refused, or give only messages that were written and lose no authority.
-  With stray quotes in any column, it has to be refused, or give every row.
+  With stray quotes in any column, or any line ends lost, it has to be refused, or give every row.
 - That `as_text` and `as_json` refuse just the ids that a file couldn't give.
 - That with `--since`, the command prints each payment once, in full and in order, or else counts it.
 - Size. The command holds all payments in memory. Four million messages about a million payments took

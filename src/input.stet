@@ -88,11 +88,17 @@ fn each_row(text: Str, columns: [Text], handle: fn(Row) fails InvalidInput) {
     fail InvalidInput { line, reason: "a cell holds a line break, or a quote is stray" }
   }
 
+  // A table that has lost a row is refused anyway, since each step needs one.
+  if columns != policy_columns and has_row_in_header(text, columns) {
+    reason = "there's a row in the header, so a line end or the header itself is missing"
+    fail InvalidInput { line: none, reason }
+  }
+
   {
     var reader = csv.named_reader(text, ',')
     reader.rename_columns(name => name.trim())
 
-    // This comes before the rows, or a lone message with no header would pass for an empty file.
+    // This comes before the rows, or any lone line would pass for an empty file.
     if columns.first_where(column => not reader.names.has(column)) is some(column) {
       fail InvalidInput { line: none, reason: "the header has no column called {column}" }
     }
@@ -130,6 +136,46 @@ fn first_row_with_line_break(text: Str) -> Int? {
 
     rest = after
   }
+}
+
+// A row that's appended to a header with no line end passes for the names of extra columns. This
+// reads the header as a plain row, since those names may repeat, or have spoiled one that's needed.
+fn has_row_in_header(text: Str, columns: [Text]) -> Bool {
+  var reader = csv.reader(text, ',')
+  _ = reader.next() catch _ { return false }  // `each_row` reports text that isn't CSV.
+  names = reader.row.map(name => copy name.trim())
+  has_rows = reader.next() catch _ { return false }
+  if has_rows { return lines_up_as_row(names, columns) }
+  names.any(name => Telltale.all.any(column => column.accepts(name)))
+}
+
+// The columns whose values give a row away.
+type Telltale = attempt | at | ruling
+
+fn Telltale.accepts(self, text: Str) -> Bool {
+  match self {
+    :attempt => parse_attempt(text) is not none
+    :at => time.parse(text) is not none
+    :ruling => parse_ruling(text) is not none
+  }
+}
+
+// Later rows are too short for such a header, unless they've been joined or padded too. Then one
+// odd name isn't enough, and each value has to be where the header's own row would have it.
+fn lines_up_as_row(names: [Text], columns: [Text]) -> Bool {
+  telltales = Telltale.all.filter(column => columns.has(column.name))
+
+  // Each row adds all of its cells but the first, which is lost in the name before it.
+  for added in columns.size..=(names.size - 1) / 2 {
+    if (names.size - 1) % added != 0 { continue }
+    is_row = telltales.all(
+      column => names[..=added].find(column.name) is some(at)
+        and (at == 0 or column.accepts(names[at + added]))
+    )
+    if is_row { return true }
+  }
+
+  false
 }
 
 // Part of a file's last cell can pass for a whole one, as P1 can for P12, or +05 for +05:30.
@@ -182,9 +228,10 @@ fn Row.payment(self) -> PaymentId {
 }
 
 fn Row.attempt(self) -> AttemptNumber {
-  if @cell("attempt").to_int() is some(number) and number >= 1 { return number }
-  fail @invalid("attempt", "a whole number from 1 up")
+  parse_attempt(@cell("attempt")) else fail @invalid("attempt", "a whole number from 1 up")
 }
+
+fn parse_attempt(text: Str) -> AttemptNumber? { AttemptNumber.of(try text.to_int()) }
 
 fn Row.event(self) -> Event {
   if @cell("from") == "us" {

@@ -88,8 +88,9 @@ test "a bad cell refuses the file, and is named" {
 
 test "a file needs its header, and whole rows" {
   expect read_messages(header).is_empty()
-  expect messages_error(each("", "P1,1,network,debit,failed,2027-01-07T10:00:00Z\n"))
-    == "the header has no column called payment"
+  row = "P1,1,network,debit,failed,2027-01-07T10:00:00Z\n"
+  expect messages_error(each("", row + row)) == "the header has no column called payment"
+  expect messages_error(row) == row_in_header
   expect messages_error(header + "P1,1,network").starts_with("line 2: ")
 }
 
@@ -364,4 +365,36 @@ test "no message or ruling is passed over, whichever line ends are lost" {
       expect rows_read == row_count
     }
   }
+}
+
+const row_in_header = "there's a row in the header, so a line end or the header itself is missing"
+
+test "a file with no rows is refused just if a name could be an attempt, a time or a ruling" {
+  (names, expected) = each(
+    (",1", row_in_header),
+    (`, 2027 ,note`, row_in_header),
+    (`,"2027-01-07T10:00:00+05:30"`, row_in_header),
+    (",close  paid_twice", row_in_header),
+    ("P1,1", row_in_header),
+    (",1,1", row_in_header),
+    (",note,0,-1,1.5,2027-01-07,close,succeeded,P1", "accepted"),
+  )
+  end = each("", "\n", "\r\n\n")
+  expect messages_error(header.trim() + names + end) == expected
+  expect rulings_error(rulings_header.trim() + names + end) == expected
+}
+
+test "a file that has rows may name an extra column by a number, a time or a ruling" {
+  names = each(",1", ",1,2,3,4,5,6,7", ",1,2027-01-07T10:00:00Z,close paid_twice")
+  cells = ",".repeat(names.count(","))
+  message = "P1,1,us,debit,requested,2027-01-07T10:00:00Z"
+  expect read_messages("{header.trim()}{names}\n{message}{cells}\n").size == 1
+  expect read_rulings("{rulings_header.trim()}{names}\nP1,1,close paid_twice,op1{cells}\n").size
+    == 1
+}
+
+test "a row in the header is refused even if the later rows are as wide" {
+  joined = "{header.trim()},noteP4,1,settlement,credit,succeeded,2027-01-07T10:05:00Z,ok\n"
+  row = "P4,1,sending_bank,debit,failed,2027-01-07T10:00:00Z,late"
+  expect messages_error("{joined}{row}{each(row, ",,,,,,")}\n") == row_in_header
 }
