@@ -17,6 +17,7 @@ data DrawnTable {
   debit: (Participant, Participant),
   credit: (Participant, Participant),
   reversal: Participant,
+  reversal_time: Minutes,  // It may be shorter or longer than the other steps'.
 }
 
 fn DrawnTable.policy(self) -> Policy {
@@ -24,7 +25,11 @@ fn DrawnTable.policy(self) -> Policy {
   Policy {
     debit: StepPolicy { ..sample.debit, authorities: [@debit.0, @debit.1] },
     credit: StepPolicy { ..sample.credit, authorities: [@credit.0, @credit.1] },
-    reversal: StepPolicy { ..sample.reversal, authorities: [@reversal] },
+    reversal: StepPolicy {
+      ..sample.reversal,
+      authorities: [@reversal],
+      escalate_after: (@reversal_time + 1) * 1m,
+    },
   }
 }
 
@@ -193,6 +198,25 @@ fn Story.chase(self, step: Step, now: Moment) -> Call {
   }
 }
 
+fn Story.chase_with_reversal(self, step: Step, now: Moment) -> Call {
+  var calls: List<Call> = [@chase(step, now)]
+  if @messages.any(message => message.step == :reversal and shows_a_try(message.event))
+      and @is_open(:reversal)
+      and not @knows(:debit, :failed) {
+    calls.push(@chase(:reversal, now))
+  }
+
+  // The sort is stable, so a full tie goes to the debit or the credit.
+  calls.sort_by(
+    call => (
+      call.action != :escalate,
+      call.action != :inquire,
+      call.due_at else panic("a chase is due"),
+    )
+  )
+  calls[0]
+}
+
 data Verdict {
   number: Int,
   standing: Standing,
@@ -216,8 +240,8 @@ fn Story.verdict(self, number: Int, is_paid_twice: Bool, now: Moment) -> Verdict
   }
 
   call = match standing {
-    :debit_unknown => @chase(:debit, now)
-    :credit_unknown => @chase(:credit, now)
+    :debit_unknown => @chase_with_reversal(:debit, now)
+    :credit_unknown => @chase_with_reversal(:credit, now)
     :reversal_unknown => @chase(:reversal, now)
     :conflict | :reversal_failed => Call { action: :escalate }
     :reversal_due => Call { action: :reverse }
@@ -371,6 +395,27 @@ test "every three messages about a reversal agree with the model" {
     for second in heard {
       for third in heard {
         expect_agreement(stuck + [first, second, third], policy, now)
+      }
+    }
+  }
+}
+
+// The reversal's deadline and its inquiries come before, with and after the other step's.
+test "a reversal beside any debit and credit agrees with the model, whichever is due first" {
+  var policy = sample_policy()
+  policy.reversal.escalate_after = each(2m, 59m, 119m, 180m)
+  now = minute(each(0, 2, 3, 5, 20, 60, 61, 121, 200))
+  var asked: List<List<Message>> = [[]]
+  for step in Step.all {
+    for at in [3, 58] { asked.push([logged(step, :inquired, at)]) }
+  }
+
+  for first in cases(1, :debit) {
+    for second in cases(1, :credit) {
+      for start in [-1, 0, 1, 2, 3, 30] {
+        for inquiries in asked {
+          expect_agreement(first + second + [reversal(:pending, start)] + inquiries, policy, now)
+        }
       }
     }
   }

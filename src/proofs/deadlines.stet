@@ -59,6 +59,27 @@ pub proof fn reversal_has_its_whole_time(
   prove summary == summarize(summary.number, attempt, payment.is_paid_twice(policy), policy, now)
 }
 
+// A reversal that has begun and has no answer reaches a person by its deadline, whatever else is
+// unknown and whatever is ruled, unless its debit failed or its attempt is closed.
+pub proof fn no_reversal_is_forgotten(
+  payment: Payment,
+  messages: [Message],
+  start: Message,
+  policy: Policy,
+  now: Moment,
+) {
+  require payment.assess(policy, now) returns _
+  require payment.has_heard_the_same(Payment.of(messages))
+  require messages.has(start), begins_reversal(start, start.attempt)
+  require now >= start.at + policy.reversal.escalate_after
+
+  spec attempt = payment.attempt(start.attempt)
+  claim payment.assess(policy, now).action == :escalate
+    or attempt.is_answered(policy, :reversal)
+    or attempt.knows(policy, :debit, :failed)
+    or attempt.is_closed(policy)
+}
+
 spec fn begins_reversal(message: Message, number: AttemptNumber) -> Bool {
   message.attempt == number
     and message.step == :reversal
