@@ -35,6 +35,8 @@
 15. A payment with any message dated at `--since` or later is always printed, and so is one that's open.
 16. In the text, the payments printed and the count of those left out add up to all the payments.
 17. The library holds no payment under an id that a file couldn't give.
+18. A reversal that has begun and has no answer reaches a person by its deadline, whatever else is
+    unknown, unless its debit failed or its attempt is closed.
 
 ## Other rules
 - One authority's answer is enough. The library doesn't wait for the others, and if one of them

@@ -88,6 +88,15 @@ therefore move once, when the start passes,** even if it has been escalated by t
 | `conflict` | Authoritative reports can't all be right, or two attempts both paid | `escalate` |
 | `closed` | Two people say that it was put right by hand | `done` |
 
+While an attempt is `debit_unknown` or `credit_unknown`, an *open reversal* is followed up too, by its own
+clock. That's one which has begun and has no authority's answer, unless the debit is known to have failed.
+The more urgent of the two is the attempt's action and follow-up: `escalate`, then `inquire`, then `wait`.
+Ties go to the one that's due first, and then to the debit or the credit. The standing stays as it is:
+
+    P1 credit_unknown escalate: a person must look at the reversal of attempt 1, since 2027-01-08T10:05:00.000Z
+
+The credit is followed up only while the standing is `credit_unknown`, and not while it's `debit_unknown`.
+
 ## Rulings
 
 People end a conflict or a failed reversal by ruling on it. Say that two of them find that P5's payee did
@@ -213,8 +222,8 @@ conflict. A `closed` attempt has ended: it waits for no step, and no reversal of
 - A payment stands as `failed` or `reversed` only when a retry is allowed, and as `paid` or `closed`
   only when it's `done`. It's never `done` or retried while any attempt that's listed is open.
 - Whatever the other attempts need, an attempt's own action is `reverse` exactly when it's owed a
-  reversal. It's `escalate` if that reversal has failed, or if the step that it's waiting for is past its
-  deadline. The rest of an attempt's own advice is only tested.
+  reversal. It's `escalate` if that reversal has failed, or if an open reversal or the step that it's
+  waiting for is past its deadline. The rest of an attempt's own advice is only tested.
 
 **Waiting and escalating**
 
@@ -222,16 +231,18 @@ conflict. A `closed` attempt has ended: it waits for no step, and no reversal of
   holds until the year 20237, where Stet's times stop.
 - A payment's `wait` ends in the future, no further off than the step's `escalate_after`, and no later
   than any attempt's deadline.
-- A payment's `wait` or `inquire` names an attempt, the step that it's waiting for, and that step's
-  authorities.
+- A payment's `wait` or `inquire` names an attempt, the step that it's waiting for or its open reversal,
+  and that step's authorities.
+- A reversal that has begun and has no answer has its payment escalated `escalate_after` from its start,
+  whatever else is unknown, unless its debit failed or its attempt is closed.
 
 The next three are proved for payments with no rulings. It's also proved that a ruling moves no step's start.
 
 - If the step that an attempt is waiting for stays unknown, the payment is escalated `escalate_after`
   from the step's start. For a debit or a credit, no other message and no later run puts that off.
-- Once a reversal that's awaited has started, its deadline is exactly `escalate_after` from that start,
-  however the messages are ordered or repeated. While the start is in the future, any message about the
-  reversal sets a deadline.
+- Once a reversal has started, the deadline that's given for it is exactly `escalate_after` from that
+  start, however the messages are ordered or repeated. While an open reversal's start is in the future,
+  any message about it sets a deadline.
 - Once every `escalate_after` has passed since an attempt's last message, the attempt has ended or is
   owed a reversal, or else the payment is escalated.
 
@@ -271,12 +282,12 @@ out. Reading the files and printing the answers are only tested.
 
 ## What's only tested
 
-- When an inquiry is due, each attempt's findings, contradictions and advice, and which attempt speaks
-  for the payment. These are compared with a slow model that gives one exact answer, on generated
-  messages, on every three attempts from a list that has each standing, and on every three messages
-  from a list about a reversal. It's proved that the ranking picks one of the most urgent, and that none
-  of those is due sooner. How it breaks other ties, and that an escalation names the attempt that it
-  picked, are only tested.
+- When an inquiry is due, each attempt's findings, contradictions and advice, which of its two follow-ups
+  is given, and which attempt speaks for the payment. These are compared with a slow model that gives one
+  exact answer, on generated messages, on every three attempts from a list that has each standing, and on
+  every three messages from a list about a reversal. It's proved that the ranking of attempts picks one of
+  the most urgent, and that none of those is due sooner. How it breaks other ties, and that an escalation
+  names the attempt that it picked, are only tested.
 - The same, under every set of rulings on one attempt and under generated ones. The lists of reports and
   of rulings, with their order and their names, are only tested.
 - That a caller who follows the advice and records it is brought to a person or to an end, in the

@@ -180,6 +180,18 @@ pub fn Attempt.is_credited(self, policy: Policy) -> Bool {
   @credit.finding(policy.credit.authorities).says_succeeded()
 }
 
+// Whether a reversal has begun and has no answer. After a failed debit, there's nothing to return.
+internal fn Attempt.has_open_reversal(self, policy: Policy) -> Bool {
+  claim result
+    == (@reversal.has_begun()
+      and not @is_answered(policy, :reversal)
+      and not @knows(policy, :debit, :failed))
+
+  @reversal.has_begun()
+    and @reversal.finding(policy.reversal.authorities) == :unknown
+    and not @debit.finding(policy.debit.authorities).says_failed()
+}
+
 pub fn Findings.shows(self, contradiction: Contradiction) -> Bool {
   match contradiction {
     :debit_disputed => @debit == :disputed
@@ -291,6 +303,11 @@ pub spec fn Attempt.awaits(self, policy: Policy, step: Step) -> Bool {
       is_debited or is_refunded or @knows(policy, :debit, :failed) and @credit.may_have_moved()
     :reversal => is_debited and @is_answered(policy, :credit) and @reversal.has_begun()
   }
+}
+
+// A reversal doesn't wait its turn behind the debit or the credit, since its clock is running.
+pub spec fn Attempt.follows_up(self, policy: Policy, step: Step) -> Bool {
+  @awaits(policy, step) or step == :reversal and @is_ordinary(policy) and @has_open_reversal(policy)
 }
 
 pub fn Attempt.standing(self, policy: Policy) -> Standing {

@@ -200,10 +200,11 @@ pub fn Payment.assess(self, policy: Policy, now: Moment) -> Assessment {
     every _, attempt in @attempts { not is_overdue(attempt, policy, next.due_at() - 1us) }
   }
 
-  // The follow-up asks the authorities on the step that the named attempt is waiting for.
+  // The follow-up asks the authorities on the step that the named attempt is waiting for, or on
+  // its open reversal.
   claim if result.action is :wait | :inquire {
     result.follow_up is some(next)
-      and @attempt(result.attempt).awaits(policy, next.step)
+      and @attempt(result.attempt).follows_up(policy, next.step)
       and next.ask == policy.for_step(next.step).authorities
   }
 
@@ -370,9 +371,10 @@ fn summarize(
       attempt.standing(policy)
     }
 
-  claim result.follow_up.map(next => next.step) == unknown_step(result.standing)
+  claim (result.follow_up is none) == (unknown_step(result.standing) is none)
   claim if result.follow_up is some(next) {
-    next.due_at() <= now + policy.for_step(next.step).escalate_after
+    attempt.follows_up(policy, next.step)
+      and next.due_at() <= now + policy.for_step(next.step).escalate_after
   }
 
   claim if is_overdue(attempt, policy, now) { result.action == :escalate }
@@ -380,7 +382,9 @@ fn summarize(
     if is_overdue(attempt, policy, moment) {
       result.standing == :conflict
         or result.follow_up is some(next)
-          and (next.due_at() <= moment or starts_between(attempt, next.step, moment, now))
+          and (next.due_at() <= moment
+            or attempt.follows_up(policy, :reversal)
+              and starts_between(attempt, :reversal, moment, now))
     }
   }
 
@@ -394,7 +398,7 @@ fn summarize(
     contradictions.push(:paid_twice)
   }
 
-  next = unknown_step(standing).map(step => follow_up(attempt, step, policy, now))
+  next = unknown_step(standing).map(step => most_urgent_follow_up(attempt, step, policy, now))
   AttemptSummary {
     number,
     standing,
@@ -423,23 +427,33 @@ table unknown_step(standing: Standing) -> Step? {
   else              => none
 }
 
+// Chooses between the step that the attempt is waiting for and any reversal that's open beside it.
+fn most_urgent_follow_up(attempt: Attempt, step: Step, policy: Policy, now: Moment) -> FollowUp {
+  awaited = follow_up(attempt, step, policy, now)
+  if step == :reversal or not attempt.has_open_reversal(policy) { return awaited }
+
+  reversal = follow_up(attempt, :reversal, policy, now)
+  if rank(reversal, now) < rank(awaited, now) { reversal } else { awaited }
+}
+
+// The more urgent action comes first, and then the one that's due sooner.
+fn rank(next: FollowUp, now: Moment) -> (Int, Moment) {
+  (-action_due(next, now).urgency, next.due_at())
+}
+
 fn action_for(standing: Standing, chase: FollowUp?, now: Moment) -> Action {
   match standing {
     :conflict | :reversal_failed => :escalate
     :reversal_due => :reverse
     :paid | :closed => :done
     :failed | :reversed => :retry
-    :debit_unknown | :credit_unknown | :reversal_unknown => {
-      next = chase else panic("an unknown step has a follow-up")
-      if now >= next.escalate_at {
-        :escalate
-      } else if now >= next.due_at() {
-        :inquire
-      } else {
-        :wait
-      }
-    }
+    :debit_unknown | :credit_unknown | :reversal_unknown =>
+      action_due(chase else panic("an unknown step has a follow-up"), now)
   }
+}
+
+fn action_due(next: FollowUp, now: Moment) -> Action {
+  if now >= next.escalate_at { :escalate } else if now >= next.due_at() { :inquire } else { :wait }
 }
 
 // Whether this attempt, and not the other, should speak for the payment.

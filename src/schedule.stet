@@ -35,7 +35,7 @@ pub spec fn is_late(attempt: Attempt, step: Step, policy: Policy, moment: Moment
 
 pub spec fn is_overdue(attempt: Attempt, policy: Policy, moment: Moment) -> Bool {
   any step: Step {
-    attempt.awaits(policy, step) and is_late(attempt, step, policy, moment)
+    attempt.follows_up(policy, step) and is_late(attempt, step, policy, moment)
   }
 }
 

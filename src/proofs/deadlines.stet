@@ -19,7 +19,7 @@ pub proof fn silence_reaches_a_person(
       if begins_reversal(other, message.attempt) { other.at > now }
     }
 
-  require Payment.of(messages).attempt(message.attempt).awaits(policy, step)
+  require Payment.of(messages).attempt(message.attempt).follows_up(policy, step)
   require now >= message.at + policy.for_step(step).escalate_after
   claim Payment.of(messages).assess(policy, now).action == :escalate
 
@@ -46,7 +46,7 @@ pub proof fn reversal_has_its_whole_time(
 
   require Payment.of(messages).assess(policy, now) returns _
   require Payment.of(messages).assess(policy, now).attempts.has(summary)
-  require summary.standing == :reversal_unknown
+  require summary.standing == :reversal_unknown or summary.follow_up?.step == :reversal
 
   spec deadline = start.at + policy.reversal.escalate_after
   claim summary.follow_up is some(next) and next.escalate_at == deadline
@@ -78,6 +78,13 @@ pub proof fn no_reversal_is_forgotten(
     or attempt.is_answered(policy, :reversal)
     or attempt.knows(policy, :debit, :failed)
     or attempt.is_closed(policy)
+
+  reversal_starts_at_its_first_sign(messages, start.attempt)
+  reversal_begins_with_a_message(messages, start.attempt)
+  prove attempt.before_rulings() == Payment.of(messages).attempt(start.attempt).before_rulings()
+  prove payment.attempts.get(start.attempt) == attempt
+  prove attempt.reversal.has_begun()
+  prove is_late(attempt, :reversal, policy, now)
 }
 
 spec fn begins_reversal(message: Message, number: AttemptNumber) -> Bool {
@@ -131,9 +138,8 @@ pub proof fn no_attempt_is_forgotten(
 }
 
 proof fn reversal_begins_with_a_message(messages: [Message], number: AttemptNumber) {
-  claim if replayed(none, number, messages) is some(attempt) and attempt.reversal.has_begun() {
-    any message in messages { begins_reversal(message, number) }
-  }
+  claim (replayed(none, number, messages) is some(attempt) and attempt.reversal.has_begun())
+    == any message in messages { begins_reversal(message, number) }
 
   if not messages.is_empty() {
     reversal_begins_with_a_message(messages[..messages.size - 1], number)
