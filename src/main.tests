@@ -166,6 +166,22 @@ test "a file that's cut short in P12's id doesn't let P1 be retried" with scenar
   })
 }
 
+test "a table that's cut from 1h30m to 1h doesn't escalate a reversal early" with scenarios {
+  messages = [
+    "P1,1,sending_bank,debit,succeeded,2027-01-07T09:00:00Z",
+    "P1,1,receiving_bank,credit,failed,2027-01-07T09:01:00Z",
+    "P1,1,us,reversal,requested,2027-01-07T09:02:00Z",
+  ]
+  with_tool(() => {
+    write_file("cut", table_file.utf8_lossy().replace("24h\n", "1h"))
+    write_file("rows", "{header}\n{messages.join("\n")}\n")
+    expect run_command("cut rows --now 2027-01-07T10:10:00Z") == CommandResult {
+      exit_code: 2,
+      stderr: "payment-status: cut: line 4: escalate_after may be cut short, since the row has no line end\n",
+    }
+  })
+}
+
 const header = "payment,attempt,from,step,status,at"
 
 fn run_on(lines: [Str]) -> CommandResult {
