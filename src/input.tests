@@ -242,18 +242,14 @@ test "messages that are cut anywhere are refused, or give only rows that were wr
   }
 }
 
-// A time that's cut, as 3h30m is to 3h, only brings an inquiry or an escalation forward.
-test "a table that's cut anywhere is refused, or loses no authority" {
-  whole = table_text.replace("sending_bank,3m,15m,3h", "sending_bank settlement,3m,15m,3h30m")
-  written = read_policy(whole)
+test "a table that's cut anywhere is refused, or is the one that was written" {
+  whole = table_text.replace("sending_bank,3m,15m,3h", "sending_bank settlement,3m30s,15ms,3h 30m")
+  written = read_policy(with_last_column(whole, 4, "\n"))
   text = with_last_column(whole, each(0..5), each("\n", "\r\n"))
   expect read_policy(text) == written
   for size in 0..text.size {
     policy = read_policy(text[..size]) catch _ { continue }
-    for step in Step.all {
-      expect policy.for_step(step).authorities == written.for_step(step).authorities
-      expect policy.for_step(step).escalate_after <= written.for_step(step).escalate_after
-    }
+    expect policy == written
   }
 }
 
