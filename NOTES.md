@@ -75,4 +75,5 @@
   rows joined to it: a valid `attempt`, and `at` or `ruling`, stand just where the first row's would. The
   first column isn't looked at. Otherwise its extra columns may be named by numbers, times or rulings.
 - A file with no line end after its last row is refused if it stops in a `payment`, an `attempt`, the
-  `authorities`, a ruling's `by` or a time zone such as `+05`, since that cell may have been cut short.
+  `authorities`, one of the table's delays, a ruling's `by` or a time zone such as `+05`, since that cell
+  may have been cut short. A delay gets that error even if what's left of it isn't a valid one.

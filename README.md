@@ -61,6 +61,9 @@ rulings that has no rows is refused, with `row in the header`, if any name in it
 | `inquire_every` | The time from one inquiry to the next |
 | `escalate_after` | The time from its start until a person has to look |
 
+**End the table with a line end.** One that stops in its authorities or in a delay is refused as `cut short`,
+by the library too, since `1h` may have been `1h30m`.
+
 The debit and the credit start at the attempt's earliest message. A reversal starts at the earliest
 message which shows that it has begun: our `requested`, or anyone's report but `not_found`. An inquiry
 from before that start doesn't count towards when to ask next, and one at the same moment does.
@@ -299,7 +302,7 @@ out. Reading the files and printing the answers are only tested.
   to name every open attempt, with the model's advice for it.
 - Reading CSV, the order of the output and the exit codes. On generated files, however the rows are
   split, reordered or repeated, the command has to print what the library decides. A file that's cut
-  at any byte has to be refused, or give only messages that were written and lose no authority.
+  at any byte has to be refused, or give the whole table, or only rows that were written.
   With stray quotes in any column, or any line ends lost, it has to be refused, or give every row.
 - That `as_text` and `as_json` refuse just the ids that a file couldn't give.
 - That with `--since`, the command prints each payment once, in full and in order, or else counts it.

@@ -81,7 +81,7 @@ pub fn read_rulings(text: Str) -> List<RulingEntry> {
   entries
 }
 
-type Row { reader: read csv.Reader }
+type Row { reader: read csv.Reader, file_text: Str }
 
 fn each_row(text: Str, columns: [Text], handle: fn(Row) fails InvalidInput) {
   if first_row_with_line_break(text) is some(line) {
@@ -105,14 +105,14 @@ fn each_row(text: Str, columns: [Text], handle: fn(Row) fails InvalidInput) {
 
     var last_line: Int? = none
     while reader.next() {
-      handle(Row { reader })
+      handle(Row { reader, file_text: text })
       last_line = reader.line
     }
 
     if last_line is some(line)
         and reader.names.last() is some(column)
         and may_be_cut_short(text, column, columns) {
-      fail InvalidInput { line, reason: "{column} may be cut short, since the row has no line end" }
+      fail cut_short(line, column)
     }
   } catch csv.ParseError(e) {
     fail InvalidInput { line: e.line, reason: "{e.kind.message()}" }
@@ -179,6 +179,7 @@ fn lines_up_as_row(names: [Text], columns: [Text]) -> Bool {
 }
 
 // Part of a file's last cell can pass for a whole one, as P1 can for P12, or +05 for +05:30.
+// `Row.delay` checks its own.
 fn may_be_cut_short(text: Str, last_column: Str, columns: [Text]) -> Bool {
   if text.ends_with("\n") { return false }
   match last_column {
@@ -187,6 +188,10 @@ fn may_be_cut_short(text: Str, last_column: Str, columns: [Text]) -> Bool {
     "at" => text.last_bytes(3).bytes is ['+' | '-', _, _]
     else => false
   }
+}
+
+fn cut_short(line: Int, column: Str) -> InvalidInput {
+  InvalidInput { line, reason: "{column} may be cut short, since the row has no line end" }
 }
 
 fn Row.cell(self, column: Str) -> Str {
@@ -218,6 +223,11 @@ fn Row.authorities(self) -> Authorities {
 }
 
 fn Row.delay(self, column: Str) -> Delay {
+  // This comes first, so that 1h30m gets the same error whether it's cut to 1h or to 1h3.
+  if @reader.names.last() == column and @reader.line > @file_text.count("\n") {
+    fail cut_short(@reader.line, column)
+  }
+
   if time.parse_duration(@cell(column)) is some(delay) and delay > 0s { return delay }
   fail @invalid(column, "a time above zero, such as 90s, 15m or 24h")
 }

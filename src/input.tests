@@ -5,6 +5,7 @@ const table_text = """
   debit,sending_bank settlement,60s,5m,1h
   credit, receiving_bank settlement ,2m,10m,2h
   reversal,sending_bank,3m,15m,3h
+
   """
 
 const header = "payment,attempt,from,step,status,at\n"
@@ -22,7 +23,7 @@ fn messages_error(text: Str) -> Text {
 test "a table is read" { expect read_policy(table_text) == sample_policy() }
 
 test "a table needs one row for each step" {
-  expect policy_error(table_text.cut_last('\n').0) == "there's no row for the reversal"
+  expect policy_error(table_text.cut_text("reversal").0) == "there's no row for the reversal"
   expect policy_error(table_text.replace("credit,", "debit,"))
     == `line 3: step is "debit", but should be a step that has no row yet`
 }
@@ -30,7 +31,7 @@ test "a table needs one row for each step" {
 test "a step with no row doesn't borrow another's authorities" {
   step = each(Step.all)
   rows = table_text.lines().filter(line => not line.starts_with(step.name))
-  expect policy_error(rows.join("\n")) == "there's no row for the {step}"
+  expect policy_error(rows.join("\n") + "\n") == "there's no row for the {step}"
 }
 
 // Dropping it would turn that participant's reports into hearsay, and so hide a conflict.
@@ -244,13 +245,27 @@ test "messages that are cut anywhere are refused, or give only rows that were wr
 
 test "a table that's cut anywhere is refused, or is the one that was written" {
   whole = table_text.replace("sending_bank,3m,15m,3h", "sending_bank settlement,3m30s,15ms,3h 30m")
-  written = read_policy(with_last_column(whole, 4, "\n"))
+  written = read_policy(whole)
   text = with_last_column(whole, each(0..5), each("\n", "\r\n"))
   expect read_policy(text) == written
   for size in 0..text.size {
     policy = read_policy(text[..size]) catch _ { continue }
     expect policy == written
   }
+}
+
+test "a table that stops in any delay is cut short, whatever is left of it" {
+  (column, name) = each((2, "inquire_after"), (3, "inquire_every"), (4, "escalate_after"))
+  (start, _) = with_last_column(table_text, column, each("\n", "\r\n", "\n\n")).cut_last(',')
+  expect policy_error("{start},{each("", "1", "1h", "1h ", "1h3", "1h30m")}")
+    .ends_with(": {name} may be cut short, since the row has no line end")
+}
+
+test "no line end is needed after a table's step, or an extra column with a delay's name" {
+  expect read_policy(with_last_column(table_text, 0, "\n").trim()) == sample_policy()
+
+  row = "P1,1,us,debit,requested,1970-01-01T00:00:00Z"
+  expect messages_error("{header.trim()},escalate_after\n{row},1h") == "accepted"
 }
 
 const rulings_header = "payment,attempt,ruling,by\n"

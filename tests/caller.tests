@@ -45,6 +45,15 @@ test "a caller can read the CSV and write the advice, as the command does" {
   ) fails payment_status.InvalidInput { line: some(1), .. }
 }
 
+test "a caller's text is refused for a row in the header, or a delay that's cut short" {
+  cut = table_csv.utf8_lossy().trim()
+  messages = "payment,attempt,from,step,status,at,noteP4,1,us,debit,requested,2027-01-07T10:05:00Z,"
+  rulings = "payment,attempt,ruling,by,noteP4,1,close paid_twice,op1,"
+  expect payment_status.read_policy(cut) fails payment_status.InvalidInput { .. }
+  expect payment_status.read_messages(messages) fails payment_status.InvalidInput { .. }
+  expect payment_status.read_rulings(rulings) fails payment_status.InvalidInput { .. }
+}
+
 test "a caller can rule on a conflict, but not on what the messages don't show" {
   policy = payment_status.read_policy(table_csv.utf8_lossy())
   var ledger = Ledger.new()
