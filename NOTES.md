@@ -1,12 +1,7 @@
 # Notes
 
 ## Open questions about the spec
-- **Should `--since` also leave out an old payment that's still open?** Today it leaves one out only if
-  its action is `done` or `retry`, as in all of the ticket's cases. Hiding a conflict, an unknown outcome
-  or a refund that's owed would break rules 4, 7 and 9, so those are printed however old they are.
-- **Should an old payment be printed if a ruling or a late file has just made it a `retry`?** Today it's
-  left out, since a ruling has no date and a message counts by its own. Only a run without `--since`, or
-  with an earlier TIME, then shows that the retry is allowed.
+None.
 
 ## Rules that must always hold
 1. Silence is never failure. A timeout, a "not found" or the passing of time settles nothing.

@@ -139,6 +139,12 @@ Its `reports` still has what was overruled. Its findings and contradictions are 
 
 - A reversed attempt isn't retried while its credit is unknown. If the credit did land, a retry would
   pay the payee twice, so an authority has to say that it failed.
+- Ids are compared exactly, so `P1` and `p1`, or `001234` and `1234`, are different payments.
+- A step that's sent again under the same attempt number counts as a repeat. **A new try needs a new number.**
+- Dropping only some of a payment's rows can advise a second refund. **Drop a payment whole, with its rulings.**
+- A reversal of a failed debit isn't followed up, since there's nothing to return. If an authority says that
+  it succeeded, that's a conflict.
+- A reversal that was lost on its way can't be closed until an authority says that it failed.
 - Messages have no amounts, so a partial credit or reversal can't be expressed.
 - An owed reversal stays `reverse`, however old, since a late report mustn't stop a refund. A missing
   attempt stays `inquire` until the inquiry is recorded. Neither reaches a person if nobody acts on it.
