@@ -257,7 +257,6 @@ pub fn Payment.assess(self, policy: Policy, now: Moment) -> Assessment {
   // The first missing attempt is unknown, so a payment with a gap is never finished.
   prove if @has_gap() { action is not :retry | :done } by {
     prove @numbers().has(@first_unused())
-    prove any summary in attempts { summary.number == @first_unused() }
     prove @attempt(@first_unused()).standing(policy) == :debit_unknown
   }
 

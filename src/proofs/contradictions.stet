@@ -24,10 +24,7 @@ pub proof fn contradictions_are_listed(
 
   // Taking the attempt's own list first keeps the proof quick.
   prove attempt.contradictions(policy).has(contradiction)
-      == (attempt.findings(policy).shows(contradiction)
-        and not is_put_right(attempt, contradiction)) by {
-    cases contradiction
-  }
+    == (attempt.findings(policy).shows(contradiction) and not is_put_right(attempt, contradiction))
 
   prove listed.contradictions.has(contradiction)
     == if contradiction == :paid_twice {
