@@ -2,7 +2,7 @@
 import tasks
 import server/scenarios { CommandResult, run_command, start_command, write_file }
 import ./payments { Payment }
-import ./samples { Drawn, Minutes, minute }
+import ./samples { Drawn, Minutes, messages_header, minute, rulings_header }
 
 const table_file: [u8] = embed "../example/table.csv"
 const messages_file: [u8] = embed "../example/messages.csv"
@@ -16,6 +16,38 @@ fn with_tool(scene: fn()) {
     write_file("settlement", settlement_file)
     scene()
   })
+}
+
+fn csv_file(header: Str, rows: [Str]) -> Text {
+  var text = "{header}\n"
+  for row in rows { text.add("{row}\n") }
+  text
+}
+
+// Runs the command on these rows. An error calls the files `policy`, `rows` and `ruled`.
+fn run_on(
+  messages: [Str],
+  rulings: [Str] = [],
+  now: Str = "2027-01-07T10:10:00Z",
+  flags: Str = "",
+  header: Str = messages_header,
+  policy: [u8] = table_file,
+) -> CommandResult {
+  write_file("policy", policy)
+  write_file("rows", csv_file(header, messages))
+  var command = "policy rows --now {now} {flags}"
+  if not rulings.is_empty() {
+    write_file("ruled", csv_file(rulings_header, rulings))
+    command.add(" --rulings ruled")
+  }
+
+  run_command(command)
+}
+
+fn printed(lines: Str) -> CommandResult { CommandResult { stdout: "{lines}\n" } }
+
+fn refusal(reason: Str) -> CommandResult {
+  CommandResult { exit_code: 2, stderr: "payment-status: {reason}\n" }
 }
 
 test "the example, however its files are ordered or repeated" with scenarios {
@@ -37,8 +69,7 @@ test "the example, however its files are ordered or repeated" with scenarios {
     P7 debit_unknown escalate: a person must look at the debit of attempt 1, since 2027-01-07T09:00:00.000Z
     """
   with_tool(() => {
-    expect run_command("table {files} --now 2027-01-07T15:40:00+05:30")
-      == CommandResult { stdout: "{expected}\n" }
+    expect run_command("table {files} --now 2027-01-07T15:40:00+05:30") == printed(expected)
   })
 }
 
@@ -85,7 +116,7 @@ table Id | text: Str {
 data DrawnRow { id: Id, drawn: Drawn, is_in_second_file: Bool }
 
 fn as_csv(rows: [DrawnRow]) -> Text {
-  var text = "payment,attempt,from,step,status,at\n"
+  var text = "{messages_header}\n"
   for row in rows {
     Drawn { attempt, step, event, at } = row.drawn
     (from, status) = match event {
@@ -128,7 +159,7 @@ test "any rows, however they're split, ordered or repeated, print what the libra
 
 test "without --now, the clock decides" with scenarios {
   with_tool(() => {
-    write_file("new", "payment,attempt,from,step,status,at\nP,1,us,debit,requested,{Clock.now()}\n")
+    write_file("new", csv_file(messages_header, ["P,1,us,debit,requested,{Clock.now()}"]))
     expect run_command("table new").stdout.starts_with("P debit_unknown wait")
     _ = tasks.sleep(2h)
     expect run_command("table new").stdout.starts_with("P debit_unknown escalate")
@@ -137,19 +168,15 @@ test "without --now, the clock decides" with scenarios {
 
 test "nothing is decided if any file is missing or damaged" with scenarios {
   with_tool(() => {
-    expect run_command("table messages x")
-      == CommandResult { exit_code: 2, stderr: "payment-status: x: no such file or folder\n" }
+    expect run_command("table messages x") == refusal("x: no such file or folder")
 
     write_file("cut", settlement_file[..settlement_file.size - 2])
-    expect run_command("table messages cut") == CommandResult {
-      exit_code: 2,
-      stderr: "payment-status: cut: line 2: at is \"2027-01-07T10:00:00\", but should be a time such as 2027-01-07T10:00:00+05:30\n",
-    }
+    expect run_command("table messages cut") == refusal(
+      "cut: line 2: at is \"2027-01-07T10:00:00\", but should be a time such as 2027-01-07T10:00:00+05:30"
+    )
 
-    expect run_command("messages table") == CommandResult {
-      exit_code: 2,
-      stderr: "payment-status: messages: the header has no column called authorities\n",
-    }
+    expect run_command("messages table")
+      == refusal("messages: the header has no column called authorities")
   })
 }
 
@@ -159,10 +186,8 @@ test "a file that's cut short in P12's id doesn't let P1 be retried" with scenar
     + "2027-01-07T10:00:00Z,failed,debit,sending_bank,1,P12\n"
   with_tool(() => {
     write_file("cut", whole.trim_suffix("2\n"))
-    expect run_command("table cut") == CommandResult {
-      exit_code: 2,
-      stderr: "payment-status: cut: line 3: payment may be cut short, since the row has no line end\n",
-    }
+    expect run_command("table cut")
+      == refusal("cut: line 3: payment may be cut short, since the row has no line end")
   })
 }
 
@@ -172,91 +197,88 @@ test "a table that's cut from 1h30m to 1h doesn't escalate a reversal early" wit
     "P1,1,receiving_bank,credit,failed,2027-01-07T09:01:00Z",
     "P1,1,us,reversal,requested,2027-01-07T09:02:00Z",
   ]
+  cut = table_file.utf8_lossy().replace("24h\n", "1h")
   with_tool(() => {
-    write_file("cut", table_file.utf8_lossy().replace("24h\n", "1h"))
-    write_file("rows", "{header}\n{messages.join("\n")}\n")
-    expect run_command("cut rows --now 2027-01-07T10:10:00Z") == CommandResult {
-      exit_code: 2,
-      stderr: "payment-status: cut: line 4: escalate_after may be cut short, since the row has no line end\n",
-    }
+    expect run_on(messages, policy: cut)
+      == refusal("policy: line 4: escalate_after may be cut short, since the row has no line end")
   })
 }
 
-const header = "payment,attempt,from,step,status,at"
-
-fn run_on(lines: [Str]) -> CommandResult {
-  write_file("rows", lines.join("\n") + "\n")
-  run_command("table rows --now 2027-01-07T10:10:00Z")
-}
-
 fn line_break_in(file: Str, line: Int) -> CommandResult {
-  CommandResult {
-    exit_code: 2,
-    stderr: "payment-status: {file}: line {line}: a cell holds a line break, or a quote is stray\n",
-  }
+  refusal("{file}: line {line}: a cell holds a line break, or a quote is stray")
 }
 
 test "two stray quotes can't hide a credit, and so allow a retry" with scenarios {
+  both_in_rows = [
+    `P1,1,sending_bank,debit,failed,2027-01-07T10:00:01Z,"ACME TV`,
+    `P1,1,settlement,credit,succeeded,2027-01-07T10:00:03Z,UPI CR`,
+    `P2,1,sending_bank,debit,succeeded,2027-01-07T10:01:00Z,SCREEN 32"`,
+  ]
+  one_in_rows = [
+    `P1,1,settlement,credit,succeeded,2027-01-07T10:00:03Z,SCREEN 32"`,
+    `P1,1,sending_bank,debit,failed,2027-01-07T10:00:01Z,ACME TV`,
+  ]
   with_tool(() => {
-    expect run_on([
-      "{header},narration",
-      `P1,1,sending_bank,debit,failed,2027-01-07T10:00:01Z,"ACME TV`,
-      `P1,1,settlement,credit,succeeded,2027-01-07T10:00:03Z,UPI CR`,
-      `P2,1,sending_bank,debit,succeeded,2027-01-07T10:01:00Z,SCREEN 32"`,
-    ]) == line_break_in("rows", 2)
-    expect run_on([
-      `payment,attempt,from,step,status,at,"narration`,
-      `P1,1,settlement,credit,succeeded,2027-01-07T10:00:03Z,SCREEN 32"`,
-      `P1,1,sending_bank,debit,failed,2027-01-07T10:00:01Z,ACME TV`,
-    ]) == line_break_in("rows", 1)
+    expect run_on(both_in_rows, header: "{messages_header},narration") == line_break_in("rows", 2)
+    expect run_on(one_in_rows, header: "{messages_header},\"narration") == line_break_in("rows", 1)
   })
 }
 
 test "a line break in one of the table's cells refuses it" with scenarios {
+  broken =
+    table_file.utf8_lossy().replace("receiving_bank settlement", "\"receiving_bank\nsettlement\"")
   with_tool(() => {
-    write_file(
-      "broken",
-      table_file.utf8_lossy()
-        .replace("receiving_bank settlement", "\"receiving_bank\nsettlement\""),
-    )
+    write_file("broken", broken)
     expect run_command("broken messages") == line_break_in("broken", 3)
   })
 }
 
 test "quoted commas and doubled quotes are read" with scenarios {
+  messages = [
+    `P1,1,sending_bank,debit,failed,2027-01-07T10:00:01Z,"ACME TV, PUNE"`,
+    `P1,1,settlement,credit,succeeded,2027-01-07T10:00:03Z,"SCREEN 32"""`,
+  ]
   expected = """
     P1 conflict escalate: a person must look at attempt 1
       attempt 1: the payee was credited, but the debit failed
       attempt 1 reports: sending_bank debit failed, settlement credit succeeded
     """
   with_tool(() => {
-    expect run_on([
-      "{header},narration",
-      `P1,1,sending_bank,debit,failed,2027-01-07T10:00:01Z,"ACME TV, PUNE"`,
-      `P1,1,settlement,credit,succeeded,2027-01-07T10:00:03Z,"SCREEN 32"""`,
-    ]) == CommandResult { stdout: "{expected}\n" }
+    expect run_on(messages, header: "{messages_header},narration") == printed(expected)
   })
 }
 
 test "a refund that's owed shows behind another attempt's conflict" with scenarios {
+  messages = [
+    "P1,1,sending_bank,debit,failed,2027-01-07T09:00:00Z",
+    "P1,2,sending_bank,debit,succeeded,2027-01-07T09:05:00Z",
+    "P1,2,receiving_bank,credit,failed,2027-01-07T09:05:02Z",
+    "P1,1,settlement,debit,succeeded,2027-01-07T10:00:00Z",
+  ]
   expected = """
     P1 conflict escalate: a person must look at attempt 1
       attempt 1: the debit is reported as both succeeded and failed
       attempt 1 reports: sending_bank debit failed, settlement debit succeeded
       also reversal_due reverse: return the debit of attempt 2 to the payer
     """
-  with_tool(() => {
-    expect run_on([
-      header,
-      "P1,1,sending_bank,debit,failed,2027-01-07T09:00:00Z",
-      "P1,2,sending_bank,debit,succeeded,2027-01-07T09:05:00Z",
-      "P1,2,receiving_bank,credit,failed,2027-01-07T09:05:02Z",
-      "P1,1,settlement,debit,succeeded,2027-01-07T10:00:00Z",
-    ]) == CommandResult { stdout: "{expected}\n" }
-  })
+  with_tool(() => { expect run_on(messages) == printed(expected) })
 }
 
 test "each other attempt that needs something has a line, escalated or not" with scenarios {
+  messages = [
+    "P1,5,us,debit,requested,2027-01-07T10:09:00Z",
+    "P1,1,sending_bank,debit,failed,2027-01-07T06:00:00Z",
+    "P1,2,sending_bank,debit,succeeded,2027-01-07T06:30:00Z",
+    "P1,2,receiving_bank,credit,failed,2027-01-07T06:30:02Z",
+    "P1,2,sending_bank,reversal,failed,2027-01-07T06:40:00Z",
+    "P1,3,network,debit,timeout,2027-01-07T07:00:00Z",
+    "P2,1,sending_bank,debit,succeeded,2027-01-07T10:00:00Z",
+    "P2,1,receiving_bank,credit,failed,2027-01-07T10:00:02Z",
+    "P2,2,sending_bank,debit,succeeded,2027-01-07T10:01:00Z",
+    "P2,2,receiving_bank,credit,failed,2027-01-07T10:01:02Z",
+    "P2,3,sending_bank,debit,succeeded,2027-01-07T10:02:00Z",
+    "P2,3,receiving_bank,credit,succeeded,2027-01-07T10:02:02Z",
+  ]
   expected = """
     P1 debit_unknown escalate: a person must look at the debit of attempt 3, since 2027-01-07T09:00:00.000Z
       also reversal_failed escalate: a person must look at attempt 2
@@ -265,69 +287,49 @@ test "each other attempt that needs something has a line, escalated or not" with
     P2 reversal_due reverse: return the debit of attempt 2 to the payer
       also reversal_due reverse: return the debit of attempt 1 to the payer
     """
-  with_tool(() => {
-    expect run_on([
-      header,
-      "P1,5,us,debit,requested,2027-01-07T10:09:00Z",
-      "P1,1,sending_bank,debit,failed,2027-01-07T06:00:00Z",
-      "P1,2,sending_bank,debit,succeeded,2027-01-07T06:30:00Z",
-      "P1,2,receiving_bank,credit,failed,2027-01-07T06:30:02Z",
-      "P1,2,sending_bank,reversal,failed,2027-01-07T06:40:00Z",
-      "P1,3,network,debit,timeout,2027-01-07T07:00:00Z",
-      "P2,1,sending_bank,debit,succeeded,2027-01-07T10:00:00Z",
-      "P2,1,receiving_bank,credit,failed,2027-01-07T10:00:02Z",
-      "P2,2,sending_bank,debit,succeeded,2027-01-07T10:01:00Z",
-      "P2,2,receiving_bank,credit,failed,2027-01-07T10:01:02Z",
-      "P2,3,sending_bank,debit,succeeded,2027-01-07T10:02:00Z",
-      "P2,3,receiving_bank,credit,succeeded,2027-01-07T10:02:02Z",
-    ]) == CommandResult { stdout: "{expected}\n" }
-  })
+  with_tool(() => { expect run_on(messages) == printed(expected) })
 }
 
 test "a reversal isn't overdue before it has begun" with scenarios {
+  messages = [
+    "P1,1,sending_bank,debit,succeeded,2027-01-04T10:00:00Z",
+    "P1,1,settlement,reversal,not_found,2027-01-04T18:00:00Z",
+    "P1,1,receiving_bank,credit,failed,2027-01-07T10:00:00Z",
+    "P1,1,us,reversal,requested,2027-01-07T10:09:00Z",
+    "P2,1,sending_bank,debit,succeeded,2027-01-04T10:00:00Z",
+    "P2,1,us,reversal,inquired,2027-01-07T09:50:00Z",
+    "P2,1,receiving_bank,credit,failed,2027-01-07T09:45:00Z",
+    "P2,1,network,reversal,pending,2027-01-07T10:00:00Z",
+    "P3,1,sending_bank,debit,succeeded,2027-01-04T10:00:00Z",
+    "P3,1,settlement,reversal,not_found,2027-01-04T18:00:00Z",
+    "P3,1,receiving_bank,credit,failed,2027-01-06T10:00:00Z",
+    "P3,1,us,reversal,requested,2027-01-06T10:10:00Z",
+    "P3,1,us,reversal,requested,2027-01-07T10:00:00Z",
+  ]
   expected = """
     P1 reversal_unknown wait: reversal of attempt 1, ask sending_bank and settlement at 2027-01-07T10:14:00.000Z, escalate at 2027-01-08T10:09:00.000Z
     P2 reversal_unknown inquire: reversal of attempt 1, ask sending_bank and settlement at 2027-01-07T10:05:00.000Z, escalate at 2027-01-08T10:00:00.000Z
     P3 reversal_unknown escalate: a person must look at the reversal of attempt 1, since 2027-01-07T10:10:00.000Z
     """
-  with_tool(() => {
-    expect run_on([
-      header,
-      "P1,1,sending_bank,debit,succeeded,2027-01-04T10:00:00Z",
-      "P1,1,settlement,reversal,not_found,2027-01-04T18:00:00Z",
-      "P1,1,receiving_bank,credit,failed,2027-01-07T10:00:00Z",
-      "P1,1,us,reversal,requested,2027-01-07T10:09:00Z",
-      "P2,1,sending_bank,debit,succeeded,2027-01-04T10:00:00Z",
-      "P2,1,us,reversal,inquired,2027-01-07T09:50:00Z",
-      "P2,1,receiving_bank,credit,failed,2027-01-07T09:45:00Z",
-      "P2,1,network,reversal,pending,2027-01-07T10:00:00Z",
-      "P3,1,sending_bank,debit,succeeded,2027-01-04T10:00:00Z",
-      "P3,1,settlement,reversal,not_found,2027-01-04T18:00:00Z",
-      "P3,1,receiving_bank,credit,failed,2027-01-06T10:00:00Z",
-      "P3,1,us,reversal,requested,2027-01-06T10:10:00Z",
-      "P3,1,us,reversal,requested,2027-01-07T10:00:00Z",
-    ]) == CommandResult { stdout: "{expected}\n" }
-  })
+  with_tool(() => { expect run_on(messages) == printed(expected) })
 }
 
 test "an inquiry counts if the reversal starts in the future, or at that moment" with scenarios {
+  messages = [
+    "P1,1,sending_bank,debit,succeeded,2027-01-07T09:00:00Z",
+    "P1,1,receiving_bank,credit,failed,2027-01-07T09:00:02Z",
+    "P1,1,us,reversal,requested,2072-01-07T09:01:00Z",
+    "P1,1,us,reversal,inquired,2027-01-07T10:00:00Z",
+    "P2,1,sending_bank,debit,succeeded,2027-01-07T09:00:00Z",
+    "P2,1,receiving_bank,credit,failed,2027-01-07T09:00:02Z",
+    "P2,1,us,reversal,requested,2027-01-07T10:00:00Z",
+    "P2,1,us,reversal,inquired,2027-01-07T10:00:00Z",
+  ]
   expected = """
     P1 reversal_unknown wait: reversal of attempt 1, ask sending_bank and settlement at 2027-01-07T11:00:00.000Z, escalate at 2027-01-08T10:00:00.000Z
     P2 reversal_unknown wait: reversal of attempt 1, ask sending_bank and settlement at 2027-01-07T11:00:00.000Z, escalate at 2027-01-08T10:00:00.000Z
     """
-  with_tool(() => {
-    expect run_on([
-      header,
-      "P1,1,sending_bank,debit,succeeded,2027-01-07T09:00:00Z",
-      "P1,1,receiving_bank,credit,failed,2027-01-07T09:00:02Z",
-      "P1,1,us,reversal,requested,2072-01-07T09:01:00Z",
-      "P1,1,us,reversal,inquired,2027-01-07T10:00:00Z",
-      "P2,1,sending_bank,debit,succeeded,2027-01-07T09:00:00Z",
-      "P2,1,receiving_bank,credit,failed,2027-01-07T09:00:02Z",
-      "P2,1,us,reversal,requested,2027-01-07T10:00:00Z",
-      "P2,1,us,reversal,inquired,2027-01-07T10:00:00Z",
-    ]) == CommandResult { stdout: "{expected}\n" }
-  })
+  with_tool(() => { expect run_on(messages) == printed(expected) })
 }
 
 test "a reversal reaches a person in time, while the debit or the credit is unknown"
@@ -360,16 +362,34 @@ test "a reversal reaches a person in time, while the debit or the credit is unkn
     `"credit":{"finding":"unknown","reports":{"network":["timeout"]}}`,
     `"reversal":{"finding":"unknown","reports":{"sending_bank":["pending"]}}}]}`,
   ].join(",")
+  slow = table_file.utf8_lossy().replace(",2h", ",72h")
+  now = "2027-01-09T10:05:00Z"
   with_tool(() => {
-    write_file("slow", table_file.utf8_lossy().replace(",2h", ",72h"))
-    write_file("rows", "{header}\n{messages.join("\n")}\n")
-    command = "slow rows --now 2027-01-09T10:05:00Z"
-    expect run_command(command) == CommandResult { stdout: "{expected}\n" }
-    expect run_command("{command} --json").stdout.lines()[0] == first_as_json
+    expect run_on(messages, now: now, policy: slow) == printed(expected)
+    expect run_on(messages, now: now, flags: "--json", policy: slow).stdout.lines()[0]
+      == first_as_json
   })
 }
 
 test "the more urgent of an attempt's two follow-ups is the one that's printed" with scenarios {
+  messages = [
+    "P1,1,sending_bank,debit,succeeded,2027-01-07T10:00:00Z",
+    "P1,1,sending_bank,reversal,pending,2027-01-07T10:02:00Z",
+    "P1,1,us,credit,inquired,2027-01-07T10:05:00Z",
+    "P2,1,sending_bank,debit,succeeded,2027-01-07T09:50:00Z",
+    "P2,1,us,credit,inquired,2027-01-07T09:58:00Z",
+    "P2,1,sending_bank,reversal,pending,2027-01-07T10:08:00Z",
+    "P3,1,sending_bank,debit,succeeded,2027-01-07T10:00:00Z",
+    "P3,1,sending_bank,reversal,not_found,2027-01-07T10:02:00Z",
+    "P3,1,us,credit,inquired,2027-01-07T10:05:00Z",
+    "P4,1,sending_bank,debit,succeeded,2027-01-05T10:00:00Z",
+    "P4,1,sending_bank,reversal,pending,2027-01-05T10:02:00Z",
+    "P5,1,network,debit,timeout,2027-01-07T10:00:00Z",
+    "P5,1,us,debit,inquired,2027-01-07T10:05:00Z",
+    "P5,1,network,reversal,succeeded,2027-01-07T10:07:00Z",
+    "P5,2,sending_bank,debit,succeeded,2027-01-07T10:08:00Z",
+    "P5,2,receiving_bank,credit,failed,2027-01-07T10:09:00Z",
+  ]
   expected = """
     P1 credit_unknown inquire: reversal of attempt 1, ask sending_bank and settlement at 2027-01-07T10:07:00.000Z, escalate at 2027-01-08T10:02:00.000Z
     P2 credit_unknown wait: credit of attempt 1, ask receiving_bank and settlement at 2027-01-07T10:13:00.000Z, escalate at 2027-01-07T11:50:00.000Z
@@ -378,30 +398,21 @@ test "the more urgent of an attempt's two follow-ups is the one that's printed" 
     P5 reversal_due reverse: return the debit of attempt 2 to the payer
       also debit_unknown wait: reversal of attempt 1, ask sending_bank and settlement at 2027-01-07T10:12:00.000Z, escalate at 2027-01-08T10:07:00.000Z
     """
-  with_tool(() => {
-    expect run_on([
-      header,
-      "P1,1,sending_bank,debit,succeeded,2027-01-07T10:00:00Z",
-      "P1,1,sending_bank,reversal,pending,2027-01-07T10:02:00Z",
-      "P1,1,us,credit,inquired,2027-01-07T10:05:00Z",
-      "P2,1,sending_bank,debit,succeeded,2027-01-07T09:50:00Z",
-      "P2,1,us,credit,inquired,2027-01-07T09:58:00Z",
-      "P2,1,sending_bank,reversal,pending,2027-01-07T10:08:00Z",
-      "P3,1,sending_bank,debit,succeeded,2027-01-07T10:00:00Z",
-      "P3,1,sending_bank,reversal,not_found,2027-01-07T10:02:00Z",
-      "P3,1,us,credit,inquired,2027-01-07T10:05:00Z",
-      "P4,1,sending_bank,debit,succeeded,2027-01-05T10:00:00Z",
-      "P4,1,sending_bank,reversal,pending,2027-01-05T10:02:00Z",
-      "P5,1,network,debit,timeout,2027-01-07T10:00:00Z",
-      "P5,1,us,debit,inquired,2027-01-07T10:05:00Z",
-      "P5,1,network,reversal,succeeded,2027-01-07T10:07:00Z",
-      "P5,2,sending_bank,debit,succeeded,2027-01-07T10:08:00Z",
-      "P5,2,receiving_bank,credit,failed,2027-01-07T10:09:00Z",
-    ]) == CommandResult { stdout: "{expected}\n" }
-  })
+  with_tool(() => { expect run_on(messages) == printed(expected) })
 }
 
 test "a reversal of a failed debit isn't followed up" with scenarios {
+  messages = [
+    "P1,1,sending_bank,debit,failed,2027-01-07T10:00:00Z",
+    "P1,1,us,reversal,requested,2027-01-07T10:01:00Z",
+    "P1,1,sending_bank,reversal,pending,2027-01-07T10:02:00Z",
+    "P2,1,sending_bank,debit,failed,2027-01-07T10:00:00Z",
+    "P2,1,network,credit,timeout,2027-01-07T10:01:00Z",
+    "P2,1,sending_bank,reversal,pending,2027-01-07T10:02:00Z",
+    "P2,1,us,credit,inquired,2027-01-07T10:05:00Z",
+    "P3,1,sending_bank,debit,failed,2027-01-07T10:00:00Z",
+    "P3,1,settlement,reversal,succeeded,2027-01-07T10:02:00Z",
+  ]
   expected = """
     P1 failed retry: attempt 2 may be sent
     P2 credit_unknown wait: credit of attempt 1, ask receiving_bank and settlement at 2027-01-07T10:20:00.000Z, escalate at 2027-01-07T12:00:00.000Z
@@ -409,29 +420,10 @@ test "a reversal of a failed debit isn't followed up" with scenarios {
       attempt 1: the payer was refunded, but the debit failed
       attempt 1 reports: sending_bank debit failed, settlement reversal succeeded
     """
-  with_tool(() => {
-    expect run_on([
-      header,
-      "P1,1,sending_bank,debit,failed,2027-01-07T10:00:00Z",
-      "P1,1,us,reversal,requested,2027-01-07T10:01:00Z",
-      "P1,1,sending_bank,reversal,pending,2027-01-07T10:02:00Z",
-      "P2,1,sending_bank,debit,failed,2027-01-07T10:00:00Z",
-      "P2,1,network,credit,timeout,2027-01-07T10:01:00Z",
-      "P2,1,sending_bank,reversal,pending,2027-01-07T10:02:00Z",
-      "P2,1,us,credit,inquired,2027-01-07T10:05:00Z",
-      "P3,1,sending_bank,debit,failed,2027-01-07T10:00:00Z",
-      "P3,1,settlement,reversal,succeeded,2027-01-07T10:02:00Z",
-    ]) == CommandResult { stdout: "{expected}\n" }
-  })
+  with_tool(() => { expect run_on(messages) == printed(expected) })
 }
 
-const rulings_header = "payment,attempt,ruling,by"
-
-fn run_ruled(messages: [Str], rulings: [Str], flags: Str = "") -> CommandResult {
-  write_file("rows", "{header}\n{messages.join("\n")}\n")
-  write_file("ruled", "{rulings_header}\n{rulings.join("\n")}\n")
-  run_command("table rows --now 2027-01-07T12:00:00Z --rulings ruled {flags}")
-}
+const noon = "2027-01-07T12:00:00Z"
 
 test "a ruling is in force once two different people have made it" with scenarios {
   messages = [
@@ -467,7 +459,7 @@ test "a ruling is in force once two different people have made it" with scenario
       attempt 1 ruling: overrule settlement credit succeeded, by op2, awaits a second person
     """
   with_tool(() => {
-    expect run_ruled(messages, rulings) == CommandResult { stdout: "{expected}\n" }
+    expect run_on(messages, rulings, now: noon) == printed(expected)
   })
 }
 
@@ -497,7 +489,7 @@ test "an overrule covers a report's repeats, and nobody else's report" with scen
       attempt 1 ruling: overrule settlement credit succeeded, by op1 and op2
     """
   with_tool(() => {
-    expect run_ruled(messages, rulings) == CommandResult { stdout: "{expected}\n" }
+    expect run_on(messages, rulings, now: noon) == printed(expected)
   })
 }
 
@@ -527,7 +519,7 @@ test "overruling a failed reversal ends its conflict, and advises no second one"
       attempt 1 ruling: overrule sending_bank reversal failed, by op1 and op2
     """
   with_tool(() => {
-    expect run_ruled(messages, rulings) == CommandResult { stdout: "{expected}\n" }
+    expect run_on(messages, rulings, now: noon) == printed(expected)
   })
 }
 
@@ -555,7 +547,7 @@ test "an overruled report is hearsay, and doesn't supply the other answer" with 
       attempt 1 ruling: overrule settlement credit succeeded, by op1 and op2
     """
   with_tool(() => {
-    expect run_ruled(messages, rulings) == CommandResult { stdout: "{expected}\n" }
+    expect run_on(messages, rulings, now: noon) == printed(expected)
   })
 }
 
@@ -607,7 +599,7 @@ test "a close covers only its own trouble, on its own attempt" with scenarios {
       attempt 2 ruling: close paid_twice, by op1 and op2
     """
   with_tool(() => {
-    expect run_ruled(messages, rulings) == CommandResult { stdout: "{expected}\n" }
+    expect run_on(messages, rulings, now: noon) == printed(expected)
   })
 }
 
@@ -651,7 +643,7 @@ test "a closed attempt is neither retried nor reversed" with scenarios {
       attempt 1 ruling: close reversal_failed, by op1 and op2
     """
   with_tool(() => {
-    expect run_ruled(messages, rulings) == CommandResult { stdout: "{expected}\n" }
+    expect run_on(messages, rulings, now: noon) == printed(expected)
   })
 }
 
@@ -694,7 +686,7 @@ test "--json keeps what was overruled, and ends an attempt with its rulings" wit
       + `"reversal":{"finding":"unknown","reports":{}}}]}`,
   ].join("\n")
   with_tool(() => {
-    expect run_ruled(messages, rulings, "--json") == CommandResult { stdout: "{expected}\n" }
+    expect run_on(messages, rulings, now: noon, flags: "--json") == printed(expected)
   })
 }
 
@@ -709,10 +701,9 @@ test "a ruling that matches nothing refuses the run" with scenarios {
     "P1,1,overrule receiving_bank credit succeeded,op2",
   ]
   with_tool(() => {
-    expect run_ruled(messages, rulings) == CommandResult {
-      exit_code: 2,
-      stderr: "payment-status: ruled: line 2: \"overrule receiving_bank credit succeeded\" matches nothing in the messages about attempt 1 of P1\n",
-    }
+    expect run_on(messages, rulings, now: noon) == refusal(
+      "ruled: line 2: \"overrule receiving_bank credit succeeded\" matches nothing in the messages about attempt 1 of P1"
+    )
   })
 }
 
@@ -738,7 +729,9 @@ test "the example's ruling matches a later file, and one more row can refuse the
 test "a second file of rulings adds to the first" with scenarios {
   with_tool(() => {
     for name in ["op1", "op2"] {
-      write_file(name, "{rulings_header}\nP5,1,overrule receiving_bank credit failed,{name}\n")
+      write_file(name, csv_file(rulings_header, [
+        "P5,1,overrule receiving_bank credit failed,{name}",
+      ]))
     }
 
     expect run_command("table messages settlement --rulings op1 --rulings op2").stdout
@@ -748,34 +741,27 @@ test "a second file of rulings adds to the first" with scenarios {
 
 test "a row that's appended to a header with no line end refuses the run" with scenarios {
   (flag, joined) = each(
-    ("", "{header},noteP4,1,settlement,credit,succeeded,2027-01-07T10:05:00Z,ok\n"),
+    ("", "{messages_header},noteP4,1,settlement,credit,succeeded,2027-01-07T10:05:00Z,ok\n"),
     (
       "--rulings",
       "attempt,payment,ruling,by,reason1,P4,overrule sending_bank debit failed,op1,statement\n",
     ),
   )
   with_tool(() => {
-    write_file("rows", "{header}\nP4,1,sending_bank,debit,failed,2027-01-07T10:00:00Z\n")
-    write_file("empty", "{header},note")
-    expect run_command("table rows empty")
-      == CommandResult { stdout: "P4 failed retry: attempt 2 may be sent\n" }
+    write_file("rows", csv_file(messages_header, [
+      "P4,1,sending_bank,debit,failed,2027-01-07T10:00:00Z",
+    ]))
+    write_file("empty", "{messages_header},note")
+    expect run_command("table rows empty") == printed("P4 failed retry: attempt 2 may be sent")
 
     write_file("joined", joined)
-    expect run_command("table rows {flag} joined") == CommandResult {
-      exit_code: 2,
-      stderr: "payment-status: joined: there's a row in the header, so a line end or the header itself is missing\n",
-    }
+    expect run_command("table rows {flag} joined") == refusal(
+      "joined: there's a row in the header, so a line end or the header itself is missing"
+    )
   })
 }
 
-fn run_since(
-  messages: [Str],
-  since: Str = "2027-01-07T00:00:00Z",
-  flags: Str = "",
-) -> CommandResult {
-  write_file("rows", "{header}\n{messages.join("\n")}\n")
-  run_command("table rows --now 2027-01-07T10:10:00Z --since {since} {flags}")
-}
+const since_midnight = "--since 2027-01-07T00:00:00Z"
 
 test "--since leaves out old payments that have ended, and counts them" with scenarios {
   messages = [
@@ -796,7 +782,7 @@ test "--since leaves out old payments that have ended, and counts them" with sce
     (3 left out)
     """
   with_tool(() => {
-    expect run_since(messages) == CommandResult { stdout: "{expected}\n" }
+    expect run_on(messages, flags: since_midnight) == printed(expected)
   })
 }
 
@@ -811,8 +797,7 @@ test "a message at that very time is recent, in any time zone" with scenarios {
     (2 left out)
     """
   with_tool(() => {
-    expect run_since(messages, "2027-01-07T00:00:00+05:30")
-      == CommandResult { stdout: "{expected}\n" }
+    expect run_on(messages, flags: "--since 2027-01-07T00:00:00+05:30") == printed(expected)
   })
 }
 
@@ -844,7 +829,7 @@ test "any one message makes a payment recent, and then all of its messages count
     P5 paid done: attempt 1 reached the payee
     """
   with_tool(() => {
-    expect run_since(messages) == CommandResult { stdout: "{expected}\n" }
+    expect run_on(messages, flags: since_midnight) == printed(expected)
   })
 }
 
@@ -864,9 +849,7 @@ test "a ruling doesn't make a payment recent" with scenarios {
     "P2,1,close reversal_failed,op2",
   ]
   with_tool(() => {
-    write_file("ruled", "{rulings_header}\n{rulings.join("\n")}\n")
-    expect run_since(messages, flags: "--rulings ruled")
-      == CommandResult { stdout: "(2 left out)\n" }
+    expect run_on(messages, rulings, flags: since_midnight) == printed("(2 left out)")
   })
 }
 
@@ -881,7 +864,7 @@ test "--json leaves out the same payments, and has no count" with scenarios {
     + `"debit":{"finding":"failed","reports":{"sending_bank":["failed"]}},`
     + `"credit":{"finding":"unknown","reports":{}},"reversal":{"finding":"unknown","reports":{}}}]}`
   with_tool(() => {
-    expect run_since(messages, flags: "--json") == CommandResult { stdout: "{expected}\n" }
+    expect run_on(messages, flags: "{since_midnight} --json") == printed(expected)
   })
 }
 
@@ -891,12 +874,12 @@ test "an old payment's bad row or ruling refuses the run, as a bad --since does"
     "P1,1,receiving_bank,credit,succeeded,2027-01-04T09:00:03Z",
     "P2,1,sending_bank,debit,failed,2027-01-07T10:00:01Z",
   ]
+  bad_row = "P1,1,settlement,credit,ok,2027-01-04T09:00:09Z"
   with_tool(() => {
-    write_file("ruled", "{rulings_header}\nP1,1,close paid_twice,op1\n")
     refusals = [
-      (run_since(messages, flags: "--rulings ruled"), "matches nothing"),
-      (run_since(messages + ["P1,1,settlement,credit,ok,2027-01-04T09:00:09Z"]), "line 5"),
-      (run_since(messages, "yesterday"), "--since"),
+      (run_on(messages, ["P1,1,close paid_twice,op1"], flags: since_midnight), "matches nothing"),
+      (run_on(messages + [bad_row], flags: since_midnight), "line 5"),
+      (run_on(messages, flags: "--since yesterday"), "--since"),
     ]
     for (refused, reason) in refusals {
       expect refused.exit_code == 2 and refused.stdout == "" and refused.stderr.contains(reason)
@@ -911,7 +894,7 @@ test "old payments that are still open are printed in full" with scenarios {
       .lines()
       .filter(line => not line.starts_with("P1 ") and not line.starts_with("P4 "))
     expect run_command("{command} --since 2027-01-08T00:00:00Z")
-      == CommandResult { stdout: "{open.join("\n")}\n(2 left out)\n" }
+      == printed("{open.join("\n")}\n(2 left out)")
   })
 }
 

@@ -1,4 +1,4 @@
-// A table, and short ways to write messages, for the tests of several modules.
+// A table, the files' headers and short ways to write messages, for several modules' tests.
 import ./messages { AttemptNumber, Event, Message, Participant, Status, Step }
 import ./policy { Policy, StepPolicy }
 import ./rulings { Ruling, Trouble, Vote }
@@ -25,6 +25,9 @@ pub fn sample_policy() -> Policy {
     },
   }
 }
+
+pub const messages_header = "payment,attempt,from,step,status,at"
+pub const rulings_header = "payment,attempt,ruling,by"
 
 pub fn minute(count: Int) -> Moment { Moment.epoch() + count * 1m }
 
