@@ -131,28 +131,47 @@ fn as_csv(rows: [DrawnRow]) -> Text {
   text
 }
 
-test "any rows, however they're split, ordered or repeated, print what the library decides" (
-  rows: List<DrawnRow>,
-  now: Minutes,
-) with scenarios {
+data Outputs { text: Text = "", json: Text = "" }
+
+// What the command should print, worked out a payment at a time, with no files and no ledger.
+fn decided(rows: [DrawnRow], now: Minutes, since: Minutes? = none) -> Outputs {
   policy = input.read_policy(table_file.utf8_lossy())
-  var text = "", json_lines = ""
+  var expected = Outputs {}, left_out = 0
   for id in Id.all {
     messages = rows.filter(row => row.id == id).map(row => row.drawn.message())
     if messages.is_empty() { continue }
     assessment = Payment.of(messages).assess(policy, minute(now))
-    text.add(output.as_text(id.text, assessment))
-    json_lines.add(output.as_json(id.text, assessment))
+    if since is some(start)
+        and messages.all(message => message.at < minute(start))
+        and assessment.attempts.all(one => one.standing is :paid | :failed | :reversed) {
+      left_out += 1
+      continue
+    }
+
+    expected.text.add(output.as_text(id.text, assessment))
+    expected.json.add(output.as_json(id.text, assessment))
   }
 
+  if left_out > 0 { expected.text.add("({left_out} left out)\n") }
+  expected
+}
+
+fn expect_outputs(command: Str, expected: Outputs) {
+  expect run_command(command) == CommandResult { stdout: expected.text }
+  expect run_command("{command} --json") == CommandResult { stdout: expected.json }
+}
+
+test "any rows, however they're split, ordered or repeated, print what the library decides" (
+  rows: List<DrawnRow>,
+  now: Minutes,
+) with scenarios {
+  expected = decided(rows, now)
   with_tool(() => {
     write_file("first", as_csv(rows.filter(row => not row.is_in_second_file)))
     write_file("second", as_csv(rows.filter(row => row.is_in_second_file)))
     write_file("backwards", as_csv(rows.reversed()))
     for files in ["first second", "backwards", "second backwards first"] {
-      command = "table {files} --now {minute(now)}"
-      expect run_command(command) == CommandResult { stdout: text }
-      expect run_command("{command} --json") == CommandResult { stdout: json_lines }
+      expect_outputs("table {files} --now {minute(now)}", expected)
     }
   })
 }
@@ -903,8 +922,6 @@ test "with any rows and any --since, each payment is printed in full or counted"
   now: Minutes,
   since: Minutes,
 ) with scenarios {
-  policy = input.read_policy(table_file.utf8_lossy())
-
   // Random messages seldom end a payment, so most payments here start out paid or failed.
   ended = [
     (
@@ -918,29 +935,12 @@ test "with any rows and any --since, each payment is printed in full or counted"
     (Id.lower, Drawn { attempt: 1, step: :debit, event: :reported(:settlement, :failed), at: 0 }),
   ]
   all = rows + ended.map(((id, drawn)) => DrawnRow { id, drawn, is_in_second_file: false })
-  var text = "", json_lines = "", left_out = 0
-  for id in Id.all {
-    messages = all.filter(row => row.id == id).map(row => row.drawn.message())
-    if messages.is_empty() { continue }
-    assessment = Payment.of(messages).assess(policy, minute(now))
-    if messages.all(message => message.at < minute(since))
-        and assessment.attempts.all(one => one.standing is :paid | :failed | :reversed) {
-      left_out += 1
-      continue
-    }
-
-    text.add(output.as_text(id.text, assessment))
-    json_lines.add(output.as_json(id.text, assessment))
-  }
-
-  if left_out > 0 { text.add("({left_out} left out)\n") }
+  expected = decided(all, now, since)
   with_tool(() => {
     write_file("forwards", as_csv(all))
     write_file("backwards", as_csv(all.reversed()))
     for files in ["forwards", "backwards", "forwards backwards"] {
-      command = "table {files} --now {minute(now)} --since {minute(since)}"
-      expect run_command(command) == CommandResult { stdout: text }
-      expect run_command("{command} --json") == CommandResult { stdout: json_lines }
+      expect_outputs("table {files} --now {minute(now)} --since {minute(since)}", expected)
     }
   })
 }
