@@ -9,7 +9,8 @@ import ./payments { Action, Assessment, Payment }
 import ./policy { Policy, StepPolicy }
 import ./rulings { Ruling, Trouble, Vote }
 import ./samples {
-  Drawn, Minutes, agreed, credit, debit, every_ruling, logged, minute, reversal, sample_policy,
+  Drawn, Minutes, agreed, assessed, credit, debit, every_ruling, logged, minute, reversal,
+  sample_policy,
 }
 import ./schedule { FollowUp }
 
@@ -31,13 +32,6 @@ fn DrawnTable.policy(self) -> Policy {
       escalate_after: (@reversal_time + 1) * 1m,
     },
   }
-}
-
-fn assessed(messages: [Message], policy: Policy, now: Moment, votes: [Vote] = []) -> Assessment {
-  var payment = Payment.new()
-  for message in messages { payment.record(message) }
-  for vote in votes { payment.rule(vote, policy) }
-  payment.assess(policy, now)
 }
 
 // The model of one attempt.
@@ -296,10 +290,10 @@ fn verdicts_on(messages: [Message], policy: Policy, now: Moment, votes: [Vote]) 
   stories.map(((number, story)) => story.verdict(number, is_paid_twice, now))
 }
 
-fn expect_agreement(messages: [Message], policy: Policy, now: Moment, votes: [Vote] = []) {
+fn expect_agreement(messages: [Message], policy: Policy, now: Int, votes: [Vote] = []) {
   latest = messages.map(message => message.attempt).max() else 1
-  verdicts = verdicts_on(messages, policy, now, votes)
-  assessment = assessed(messages, policy, now, votes)
+  verdicts = verdicts_on(messages, policy, minute(now), votes)
+  assessment = assessed(messages, now, votes, policy: policy)
   expect assessment.attempts.size == verdicts.size
   for at, verdict in verdicts {
     attempt = assessment.attempts[at]
@@ -320,16 +314,16 @@ fn expect_agreement(messages: [Message], policy: Policy, now: Moment, votes: [Vo
 }
 
 // Tries `--since` just before, at and just after each message.
-fn expect_same_left_out(messages: [Message], policy: Policy, now: Moment, votes: [Vote] = []) {
+fn expect_same_left_out(messages: [Message], policy: Policy, now: Int, votes: [Vote] = []) {
   var ledger = Ledger.new()
   for message in messages { ledger.record("P", message) }
   for vote in votes { ledger.rule("P", vote, policy) }
 
-  is_open = verdicts_on(messages, policy, now, votes)
+  is_open = verdicts_on(messages, policy, minute(now), votes)
     .any(one => one.standing is not :paid | :failed | :reversed | :closed)
   for since in messages.flat_map(message => [message.at - 1us, message.at, message.at + 1us]) {
     is_old = messages.all(message => message.at < since)
-    expect ledger.ids_since(since, policy, now).is_empty() == (is_old and not is_open)
+    expect ledger.ids_since(since, policy, minute(now)).is_empty() == (is_old and not is_open)
   }
 }
 
@@ -340,7 +334,7 @@ test "any messages, under any table, agree with the model" (
 ) {
   messages = drawn.map(one => one.message())
   for count in 0..=messages.size {
-    expect_agreement(messages[..count], drawn_table.policy(), minute(now))
+    expect_agreement(messages[..count], drawn_table.policy(), now)
   }
 }
 
@@ -372,7 +366,7 @@ fn histories(attempt: AttemptNumber) -> List<List<Message>> {
 test "every pair of attempts agrees with the model" {
   set_time_limit(120s)
   policy = sample_policy()
-  now = minute(each(2, 100))
+  now = each(2, 100)
   seconds = histories(2)
   for first in histories(1) {
     for second in seconds { expect_agreement(first + second, policy, now) }
@@ -383,7 +377,7 @@ test "every pair of attempts agrees with the model" {
 // `now`, so that a reversal can start before, with or after an inquiry, or in the future.
 test "every three messages about a reversal agree with the model" {
   policy = sample_policy()
-  now = minute(each(5, 10, 20, 30, 190, 200))
+  now = each(5, 10, 20, 30, 190, 200)
   events: List<Event> = [:requested, :inquired] + Status.all.map(one => :reported(:network, one))
   var heard = List<Message>()
   for event in events {
@@ -404,7 +398,7 @@ test "every three messages about a reversal agree with the model" {
 test "a reversal beside any debit and credit agrees with the model, whichever is due first" {
   var policy = sample_policy()
   policy.reversal.escalate_after = each(2m, 59m, 119m, 180m)
-  now = minute(each(0, 2, 3, 5, 20, 60, 61, 121, 200))
+  now = each(0, 2, 3, 5, 20, 60, 61, 121, 200)
   var asked: List<List<Message>> = [[]]
   for step in Step.all {
     for at in [3, 58] { asked.push([logged(step, :inquired, at)]) }
@@ -446,7 +440,7 @@ fn outcomes(attempt: AttemptNumber) -> List<List<Message>> {
 // A ranking can be right for every pair and still go round in a circle, which takes three to show.
 test "every three attempts agree with the model" {
   policy = sample_policy()
-  now = minute(each(0, 1, 2, 60, 121, 900))
+  now = each(0, 1, 2, 60, 121, 900)
   for first in outcomes(1) {
     for second in outcomes(2) {
       for third in outcomes(3) { expect_agreement(first + second + third, policy, now) }
@@ -456,7 +450,7 @@ test "every three attempts agree with the model" {
 
 test "any three attempts are left out just when the model says" {
   policy = sample_policy()
-  now = minute(each(0, 2, 900))
+  now = each(0, 2, 900)
   for first in outcomes(1) {
     for second in outcomes(2) {
       for third in outcomes(3) { expect_same_left_out(first + second + third, policy, now) }
@@ -475,9 +469,9 @@ fn Verdict.line(self, id: Str) -> Text {
   })
 }
 
-fn expect_nothing_hidden(messages: [Message], policy: Policy, now: Moment) {
-  verdicts = verdicts_on(messages, policy, now, [])
-  text = as_text("P", assessed(messages, policy, now))
+fn expect_nothing_hidden(messages: [Message], policy: Policy, now: Int) {
+  verdicts = verdicts_on(messages, policy, minute(now), [])
+  text = as_text("P", assessed(messages, now, policy: policy))
   open = verdicts.filter(one => one.standing is not :paid | :failed | :reversed)
   for verdict in open {
     expect text.contains("attempt {verdict.number}")
@@ -496,12 +490,12 @@ test "the text hides no attempt that's open, for any messages under any table" (
   drawn_table: DrawnTable,
   now: Minutes,
 ) {
-  expect_nothing_hidden(drawn.map(one => one.message()), drawn_table.policy(), minute(now))
+  expect_nothing_hidden(drawn.map(one => one.message()), drawn_table.policy(), now)
 }
 
 test "the text hides none of any three attempts" {
   policy = sample_policy()
-  now = minute(each(0, 2, 121, 900))
+  now = each(0, 2, 121, 900)
   for first in outcomes(1) {
     for second in outcomes(2) {
       for third in outcomes(3) { expect_nothing_hidden(first + second + third, policy, now) }
@@ -523,8 +517,8 @@ test "shuffling and repeating messages, even with a later time, changes nothing"
     .map(message => Message { ..message, at: message.at + 7m })
   var rng = random.new(seed), noisy = messages + messages + resent
   rng.shuffle(edit noisy)
-  expect assessed(noisy, drawn_table.policy(), minute(now))
-    == assessed(messages, drawn_table.policy(), minute(now))
+  expect assessed(noisy, now, policy: drawn_table.policy())
+    == assessed(messages, now, policy: drawn_table.policy())
 }
 
 fn allowed_rulings(messages: [Message], policy: Policy) -> List<(AttemptNumber, Ruling)> {
@@ -587,13 +581,13 @@ test "any rulings agree with the model, however they're shuffled and repeated" (
 
   votes = drawn_votes(messages, policy, edit rng)
   expect_same_refusals(messages, policy)
-  expect_agreement(messages, policy, minute(now), votes)
-  expect_same_left_out(messages, policy, minute(now), votes)
+  expect_agreement(messages, policy, now, votes)
+  expect_same_left_out(messages, policy, now, votes)
 
   var noisy = votes + votes
   rng.shuffle(edit noisy)
-  expect assessed(messages.reversed(), policy, minute(now), noisy)
-    == assessed(messages, policy, minute(now), votes)
+  expect assessed(messages.reversed(), now, noisy, policy: policy)
+    == assessed(messages, now, votes, policy: policy)
 }
 
 test "every set of rulings on an attempt agrees with the model" {
@@ -615,7 +609,7 @@ test "every set of rulings on an attempt agrees with the model" {
         votes.extend(agreed(ruling)[..people])
       }
 
-      expect_agreement(messages, policy, minute(100), votes)
+      expect_agreement(messages, policy, 100, votes)
     }
   }
 }

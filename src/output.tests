@@ -1,14 +1,9 @@
 // People act on what's printed, so these tests give it in full. Each payment has several attempts,
 // and the one that matters is neither the first nor the last.
 import ./messages { Message, Step }
-import ./payments { Payment }
 import ./rulings { Vote }
 import ./samples {
-  Drawn, Minutes, agreed, credit, debit, logged, minute, reversal, said, sample_policy,
-}
-
-fn assessed(messages: [Message], now: Int) -> Assessment {
-  Payment.of(messages).assess(sample_policy(), minute(now))
+  Drawn, Minutes, agreed, assessed, credit, debit, logged, reversal, said, sample_policy,
 }
 
 fn between_failures(second: [Message]) -> List<Message> {
@@ -97,7 +92,7 @@ test "the reports leave out hearsay and silence, and don't follow the table's or
     debit(:failed),
     credit(:pending),
   ]
-  expect as_text("P", Payment.of(messages).assess(policy, minute(0))).lines()[2]
+  expect as_text("P", assessed(messages, policy: policy)).lines()[2]
     == "  attempt 1 reports: sending_bank debit failed, settlement debit succeeded"
 }
 
@@ -139,19 +134,18 @@ test "the JSON gives each attempt its own standing, follow-up and reports" {
 }
 
 fn with_rulings() -> Assessment {
-  var payment = Payment.of([
+  messages = [
     credit(:succeeded, attempt: 2),
     credit(:succeeded, attempt: 10),
     credit(:failed, attempt: 10),
     debit(:failed, attempt: 10),
-  ])
+  ]
   votes = agreed(:overrule(:sending_bank, :debit, :failed), attempt: 10)
     + [Vote { attempt: 10, ruling: :overrule(:receiving_bank, :credit, :succeeded), by: "Z" }]
     + agreed(:overrule(:receiving_bank, :credit, :failed), attempt: 10)
     + agreed(:close(:paid_twice), attempt: 2)
     + [Vote { attempt: 2, ruling: :close(:paid_twice), by: "OP10" }]
-  for vote in votes { payment.rule(vote, sample_policy()) }
-  payment.assess(sample_policy(), minute(0))
+  assessed(messages, votes: votes)
 }
 
 test "the text ends with the rulings, by attempt and then alphabetically" {

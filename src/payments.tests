@@ -1,14 +1,5 @@
-import ./samples { Drawn, Minutes, credit, debit, logged, minute, reversal, said, sample_policy }
-
-fn assessed(messages: [Message], now: Int) -> Assessment {
-  var payment = Payment.new()
-  for message in messages { payment.record(message) }
-  payment.assess(sample_policy(), minute(now))
-}
-
-fn verdict(messages: [Message], now: Int = 0) -> (Standing, Action, Int) {
-  assessment = assessed(messages, now)
-  (assessment.standing, assessment.action, assessment.attempt)
+import ./samples {
+  Drawn, Minutes, assessed, credit, debit, logged, minute, reversal, said, sample_policy, verdict,
 }
 
 test "silence leads to an inquiry and then to a person, but never to a retry" {

@@ -1,18 +1,5 @@
-import ./attempts { Standing }
 import ./messages { Message }
-import ./payments { Action, Payment }
-import ./samples { agreed, credit, debit, logged, minute, reversal, said, sample_policy }
-
-fn ruled(messages: [Message], votes: [Vote]) -> Payment {
-  var payment = Payment.of(messages)
-  for vote in votes { payment.rule(vote, sample_policy()) }
-  payment
-}
-
-fn verdict(payment: Payment) -> (Standing, Action, Int) {
-  assessment = payment.assess(sample_policy(), minute(0))
-  (assessment.standing, assessment.action, assessment.attempt)
-}
+import ./samples { agreed, assessed, credit, debit, logged, reversal, said, verdict }
 
 const not_refused: Ruling = :overrule(:receiving_bank, :credit, :failed)
 const not_settled: Ruling = :overrule(:settlement, :credit, :succeeded)
@@ -22,9 +9,9 @@ fn disputed() -> List<Message> {
 }
 
 test "two people can overrule either answer, and overruling both leaves the step unknown" {
-  expect verdict(ruled(disputed(), agreed(not_refused))) == (:paid, :done, 1)
-  expect verdict(ruled(disputed(), agreed(not_settled))) == (:reversal_due, :reverse, 1)
-  expect verdict(ruled(disputed(), agreed(not_refused) + agreed(not_settled)))
+  expect verdict(disputed(), votes: agreed(not_refused)) == (:paid, :done, 1)
+  expect verdict(disputed(), votes: agreed(not_settled)) == (:reversal_due, :reverse, 1)
+  expect verdict(disputed(), votes: agreed(not_refused) + agreed(not_settled))
     == (:credit_unknown, :wait, 1)
 }
 
@@ -36,7 +23,7 @@ test "a second vote counts only from another person, for the same ruling and att
     Vote { ..first, by: "op2", ruling: not_settled },
     Vote { ..first, by: "op2", attempt: 2 },
   )
-  expect verdict(ruled(disputed() + [credit(:failed, attempt: 2)], [first, second]))
+  expect verdict(disputed() + [credit(:failed, attempt: 2)], votes: [first, second])
     == (:conflict, :escalate, 1)
 }
 
@@ -45,26 +32,26 @@ test "a name can't be empty, or hold anything that can't be seen" {
 }
 
 test "a report stays overruled if it's repeated, but another authority's is a new conflict" {
-  var payment = ruled(disputed(), agreed(not_settled))
-  payment.record(said(:settlement, :credit, :succeeded, at: each(-5, 900)))
-  expect verdict(payment) == (:reversal_due, :reverse, 1)
-  payment.record(credit(:succeeded))
-  expect verdict(payment) == (:conflict, :escalate, 1)
+  votes = agreed(not_settled)
+  repeat = said(:settlement, :credit, :succeeded, at: each(-5, 900))
+  expect verdict(disputed(), votes: votes, later: [repeat]) == (:reversal_due, :reverse, 1)
+  expect verdict(disputed(), votes: votes, later: [repeat, credit(:succeeded)])
+    == (:conflict, :escalate, 1)
 }
 
 test "overruling a failed reversal never brings about a second one" {
   failed = [debit(:succeeded), credit(:failed), reversal(:failed)]
   votes = agreed(:overrule(:sending_bank, :reversal, :failed))
-  expect verdict(ruled(failed, votes)) == (:reversal_unknown, :wait, 1)
+  expect verdict(failed, votes: votes) == (:reversal_unknown, :wait, 1)
 
   resent = failed[..] + [logged(:reversal, :requested), reversal(:succeeded)]
-  expect verdict(ruled(resent, [])) == (:conflict, :escalate, 1)
-  expect verdict(ruled(resent, votes)) == (:reversed, :retry, 2)
+  expect verdict(resent) == (:conflict, :escalate, 1)
+  expect verdict(resent, votes: votes) == (:reversed, :retry, 2)
 }
 
 test "an overruled credit still holds back a retry" {
   messages = [debit(:failed), said(:settlement, :credit, :succeeded)]
-  expect verdict(ruled(messages, agreed(not_settled))) == (:credit_unknown, :wait, 1)
+  expect verdict(messages, votes: agreed(not_settled)) == (:credit_unknown, :wait, 1)
 }
 
 test "an overrule needs that very report, from an authority" {
@@ -74,7 +61,9 @@ test "an overrule needs that very report, from an authority" {
     Vote { attempt: 1, ruling: :overrule(:network, :credit, :failed), by: "op1" },
     Vote { attempt: 2, ruling: not_refused, by: "op1" },
   )
-  expect ruled(disputed() + [said(:network, :credit, :failed)], [vote]) fails MatchesNothing { .. }
+  expect assessed(disputed() + [said(:network, :credit, :failed)], votes: [
+    vote,
+  ]) fails MatchesNothing { .. }
 }
 
 fn paid(attempt: AttemptNumber) -> List<Message> {
@@ -94,51 +83,52 @@ fn showing(trouble: Trouble) -> List<Message> {
 
 test "a close ends its attempt, whatever else is unknown" {
   trouble = each(Trouble.all.filter(one => one != :paid_twice))
-  expect verdict(ruled(showing(trouble), agreed(:close(trouble)))) == (:closed, :done, 1)
+  expect verdict(showing(trouble), votes: agreed(:close(trouble))) == (:closed, :done, 1)
 }
 
 test "a close needs its own trouble, and every report that shows it" {
   trouble = each(Trouble.all)
   votes = agreed(:close(trouble))
   for other in Trouble.all.filter(one => one != trouble) {
-    expect ruled(showing(other), votes) fails MatchesNothing { .. }
+    expect assessed(showing(other), votes: votes) fails MatchesNothing { .. }
   }
 
   for at, message in showing(trouble) {
     :reported(_, status) = message.event else panic("it's a report")
     var messages = showing(trouble)
     messages[at].event = :reported(:network, status)
-    expect ruled(messages, votes) fails MatchesNothing { .. }
+    expect assessed(messages, votes: votes) fails MatchesNothing { .. }
   }
 }
 
 test "paid_twice has to be closed on each attempt, even one that's reported later" {
-  var payment = ruled(paid(1) + paid(2), agreed(:close(:paid_twice), attempt: 2))
-  expect verdict(payment) == (:conflict, :escalate, 1)
-  for vote in agreed(:close(:paid_twice)) { payment.rule(vote, sample_policy()) }
-  expect verdict(payment) == (:closed, :done, 2)
-  payment.record(credit(:succeeded, attempt: 3))
-  expect verdict(payment) == (:conflict, :escalate, 3)
+  messages = paid(1) + paid(2)
+  on_second = agreed(:close(:paid_twice), attempt: 2)
+  on_both = on_second + agreed(:close(:paid_twice))
+  expect verdict(messages, votes: on_second) == (:conflict, :escalate, 1)
+  expect verdict(messages, votes: on_both) == (:closed, :done, 2)
+  expect verdict(messages, votes: on_both, later: [credit(:succeeded, attempt: 3)])
+    == (:conflict, :escalate, 3)
 }
 
 test "another contradiction reopens a closed attempt" {
-  var payment = ruled(showing(:reversal_failed), agreed(:close(:reversal_failed)))
-  payment.record(each(debit(:failed), credit(:succeeded), reversal(:succeeded)))
-  expect verdict(payment) == (:conflict, :escalate, 1)
+  votes = agreed(:close(:reversal_failed))
+  report = each(debit(:failed), credit(:succeeded), reversal(:succeeded))
+  expect verdict(showing(:reversal_failed), votes: votes, later: [report])
+    == (:conflict, :escalate, 1)
 }
 
 test "a close stops a refund and a retry, even if what it's about is overruled first" {
   votes = agreed(:overrule(:receiving_bank, :credit, :succeeded)) + agreed(:close(:paid_twice))
-  expect ruled(paid(1) + paid(2) + [credit(:failed)], votes)
-      .assess(sample_policy(), minute(0)).attempts
+  expect assessed(paid(1) + paid(2) + [credit(:failed)], votes: votes).attempts
       .map(attempt => attempt.standing)
     == [:closed, :paid]
 
   messages = showing(:reversal_failed) + [debit(:failed, attempt: 2)]
-  expect verdict(ruled(messages, agreed(:close(:reversal_failed)))) == (:closed, :done, 1)
+  expect verdict(messages, votes: agreed(:close(:reversal_failed))) == (:closed, :done, 1)
 }
 
 test "a close doesn't hide another attempt that's open or missing" {
   messages = showing(:reversal_failed) + [debit(:failed, attempt: 3)]
-  expect verdict(ruled(messages, agreed(:close(:reversal_failed)))) == (:debit_unknown, :inquire, 2)
+  expect verdict(messages, votes: agreed(:close(:reversal_failed))) == (:debit_unknown, :inquire, 2)
 }

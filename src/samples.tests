@@ -1,5 +1,8 @@
-// A table, the files' headers and short ways to write messages, for several modules' tests.
+// What several modules' tests share: a table, the files' headers, and short ways to write messages
+// and to assess them.
+import ./attempts { Standing }
 import ./messages { AttemptNumber, Event, Message, Participant, Status, Step }
+import ./payments { Action, Assessment, Payment }
 import ./policy { Policy, StepPolicy }
 import ./rulings { Ruling, Trouble, Vote }
 
@@ -73,6 +76,30 @@ pub fn every_ruling() -> List<Ruling> {
   }
 
   all
+}
+
+// Records the messages, then the votes, and then the messages that arrive later. `now` is a minute.
+pub fn assessed(
+  messages: [Message],
+  now: Int = 0,
+  votes: [Vote] = [],
+  later: [Message] = [],
+  policy: Policy = sample_policy(),
+) -> Assessment {
+  var payment = Payment.of(messages)
+  for vote in votes { payment.rule(vote, policy) }
+  for message in later { payment.record(message) }
+  payment.assess(policy, minute(now))
+}
+
+pub fn verdict(
+  messages: [Message],
+  now: Int = 0,
+  votes: [Vote] = [],
+  later: [Message] = [],
+) -> (Standing, Action, Int) {
+  assessment = assessed(messages, now, votes, later)
+  (assessment.standing, assessment.action, assessment.attempt)
 }
 
 // A generated message. There are few attempts and times, so that messages often meet and tie.
