@@ -1,4 +1,4 @@
-import ./samples { every_ruling, logged, said, sample_policy }
+import ./samples { every_ruling, logged, messages_header, rulings_header, said, sample_policy }
 
 const table_text = """
   step,authorities,inquire_after,inquire_every,escalate_after
@@ -8,7 +8,7 @@ const table_text = """
 
   """
 
-const header = "payment,attempt,from,step,status,at\n"
+fn with_header(rows: Str) -> Text { "{messages_header}\n{rows}" }
 
 fn policy_error(text: Str) -> Text {
   _ = read_policy(text) catch e { return "{e}" }
@@ -53,7 +53,7 @@ test "a table's authorities and times are checked" {
 }
 
 test "messages are read, in any time zone" {
-  text = header
+  text = "{messages_header}\n"
     + "P1,1,us,debit,requested,1970-01-01T05:31:00+05:30\n"
     + " P1 , 2 , network , credit , timeout , 1970-01-01T00:02:00Z\n"
   expect read_messages(text) == [
@@ -84,26 +84,27 @@ test "a bad cell refuses the file, and is named" {
     ("status", "network", "us"),
     ("at", "Z", ""),
   )
-  expect messages_error(header + good + good.replace(was, bad)).starts_with("line 3: {column} is")
+  expect messages_error(with_header(good + good.replace(was, bad)))
+    .starts_with("line 3: {column} is")
 }
 
 test "a file needs its header, and whole rows" {
-  expect read_messages(header).is_empty()
+  expect read_messages(with_header("")).is_empty()
   row = "P1,1,network,debit,failed,2027-01-07T10:00:00Z\n"
   expect messages_error(each("", row + row)) == "the header has no column called payment"
   expect messages_error(row) == row_in_header
-  expect messages_error(header + "P1,1,network").starts_with("line 2: ")
+  expect messages_error(with_header("P1,1,network")).starts_with("line 2: ")
 }
 
 test "the last row needs no line end if it ends in a whole time or an extra column" {
   row = "P1,1,us,debit,requested,1970-01-01T{each("00:00:00Z", "05:30:00+05:30")}"
-  expect read_messages(each(header + row, "{header.trim()},note\n{row},sent"))
+  expect read_messages(each(with_header(row), "{messages_header},note\n{row},sent"))
     == [Entry { payment: "P1", message: logged(:debit, :requested) }]
 }
 
 test "a header needs every column" {
   column = each("payment", "attempt", "from", "step", "status", "at")
-  renamed = header.trim().split(',').map(name => if name == column { "note" } else { name })
+  renamed = messages_header.split(',').map(name => if name == column { "note" } else { name })
   expect messages_error(renamed.join(",")) == "the header has no column called {column}"
 }
 
@@ -111,11 +112,11 @@ test "a header needs every column" {
 test "a report can't be swallowed by a second column, a lost line end or an open quote" {
   failed = "P1,1,sending_bank,debit,failed,2027-01-07T10:00:00Z"
   credited = "P1,1,settlement,credit,succeeded,2027-01-07T10:00:00Z"
-  expect messages_error("{header.trim()}, status\n{failed},succeeded\n")
+  expect messages_error("{messages_header}, status\n{failed},succeeded\n")
     == "line 1: two columns have the same name"
-  expect messages_error("{header}{failed},{credited}\n")
+  expect messages_error(with_header("{failed},{credited}\n"))
     == "line 2: a row has a different number of cells than the header"
-  expect messages_error("{header.trim()},note\n{failed},\"late\n{credited},\n")
+  expect messages_error("{messages_header},note\n{failed},\"late\n{credited},\n")
     == "line 2: a quote isn't closed"
 }
 
@@ -136,7 +137,7 @@ table Note     | text: Str      | is_valid: Bool {
 fn expect_every_row(notes: [Note], column: Size, line_end: Str) {
   var text = "", written = List<Entry>()
   for at, note in notes {
-    line = if at == 0 { header.trim() } else { "P{at},1,us,debit,requested,1970-01-01T00:00:00Z" }
+    line = if at == 0 { messages_header } else { "P{at},1,us,debit,requested,1970-01-01T00:00:00Z" }
     var cells = line.split(',').list()
     cells.insert(column, note.text)
     text.add(cells.join(",") + line_end)
@@ -177,7 +178,7 @@ const line_break = "a cell holds a line break, or a quote is stray"
 test "a line break in any cell of either file is refused, at the line where its row starts" {
   row = "P1,1,us,debit,requested,1970-01-01T00:00:00Z\n"
   is_table = each(true, false)
-  lines = (if is_table { table_text } else { header + row + row }).lines()
+  lines = (if is_table { table_text } else { with_header(row + row) }).lines()
   inside = each("\n", "\r\n", "\r", "\"\"\n\nx")
   (start, blank_lines) = each(("", 0), ("\u{feff}", 0), ("\n\r\n", 2))
   for broken_row in 0..lines.size {
@@ -198,19 +199,22 @@ test "a line break in any cell of either file is refused, at the line where its 
 test "a line break is named even if it leaves its row misshapen" {
   row = "P1,1,us,debit,requested,1970-01-01T00:00:00Z"
   later_notes = each(`32",x`, `32" TV,x`, `"ACME, PUNE",x`)
-  expect messages_error("{header.trim()},a,b\n{row},x,\"ACME\n{row},{later_notes}\n")
+  expect messages_error("{messages_header},a,b\n{row},x,\"ACME\n{row},{later_notes}\n")
     == "line 2: {line_break}"
 }
 
 test "quotes in the middle of cells don't pass for a line break" {
   row = "P1,1,us,debit,requested,1970-01-01T00:00:00Z,32\" TV\n"
-  expect messages_error("{header.trim()},note\n{row}{row}")
+  expect messages_error("{messages_header},note\n{row}{row}")
     == "line 2: {csv.ErrorKind.bare_quote.message()}"
 }
 
 test "damaged text is read or refused, without a panic" (position: u16, byte: u8?) {
-  sample =
-    each(table_text, header + "P1,1,network,debit,failed,2027-01-07T10:00:00+05:30\n", rulings_text)
+  sample = each(
+    table_text,
+    with_header("P1,1,network,debit,failed,2027-01-07T10:00:00+05:30\n"),
+    rulings_text,
+  )
   var damaged = copy sample.bytes
   index = Int(position) % damaged.size
   if byte is some(new_byte) { damaged[index] = new_byte } else { damaged.truncate(index) }
@@ -234,8 +238,8 @@ fn with_last_column(text: Str, column: Size, line_end: Str) -> Text {
 test "messages that are cut anywhere are refused, or give only rows that were written" {
   rows = "P12,12,sending_bank,debit,failed,2027-01-07T10:00:00.25+05:30\n"
     + "P345,105,us,reversal,requested,2027-01-07T10:00:00Z\n"
-  written = read_messages(header + rows)
-  text = with_last_column(header + rows, each(0..6), each("\n", "\r\n"))
+  written = read_messages(with_header(rows))
+  text = with_last_column(with_header(rows), each(0..6), each("\n", "\r\n"))
   expect read_messages(text) == written
   for size in 0..text.size {
     entries = read_messages(text[..size]) catch _ { continue }
@@ -265,10 +269,8 @@ test "no line end is needed after a table's step, or an extra column with a dela
   expect read_policy(with_last_column(table_text, 0, "\n").trim()) == sample_policy()
 
   row = "P1,1,us,debit,requested,1970-01-01T00:00:00Z"
-  expect messages_error("{header.trim()},escalate_after\n{row},1h") == "accepted"
+  expect messages_error("{messages_header},escalate_after\n{row},1h") == "accepted"
 }
-
-const rulings_header = "payment,attempt,ruling,by\n"
 
 const rulings_text = """
   payment,attempt,ruling,by
@@ -284,7 +286,7 @@ fn rulings_error(text: Str) -> Text {
 test "every ruling is read as it's printed, however its words are spaced" {
   gap = each(" ", "   ", "\t")
   for ruling in every_ruling() {
-    expect read_rulings("{rulings_header}\nP1,2, {ruling.text().replace(" ", gap)} , Op1 \n")
+    expect read_rulings("{rulings_header}\n\nP1,2, {ruling.text().replace(" ", gap)} , Op1 \n")
       == [RulingEntry { payment: "P1", vote: Vote { attempt: 2, ruling, by: "Op1" }, line: 3 }]
   }
 }
@@ -302,12 +304,12 @@ test "any other wording of a ruling is a bad value" {
     "overrule settlement refund failed",
     "overrule us credit failed",
   )
-  expect rulings_error("{rulings_header}P1,1,{wording},op1\n").starts_with("line 2: ruling is")
+  expect rulings_error("{rulings_header}\nP1,1,{wording},op1\n").starts_with("line 2: ruling is")
 }
 
 test "a name has the form of a payment's id" {
   name = each("", "op 1", "op1\u{a0}", "op\u{1b}1")
-  expect rulings_error("{rulings_header}P1,1,close paid_twice,{name}\n")
+  expect rulings_error("{rulings_header}\nP1,1,close paid_twice,{name}\n")
     .starts_with("line 2: by is")
 }
 
@@ -323,7 +325,7 @@ test "rulings that are cut anywhere are refused, or give only rows that were wri
 }
 
 test "messages still need no line end after an extra column called by" {
-  expect messages_error("{header.trim()},by\nP1,1,us,debit,requested,1970-01-01T00:00:00Z,op1")
+  expect messages_error("{messages_header},by\nP1,1,us,debit,requested,1970-01-01T00:00:00Z,op1")
     == "accepted"
 }
 
@@ -346,7 +348,7 @@ test "no message or ruling is passed over, whichever line ends are lost" {
   (heading, row) = if is_rulings {
     (rulings_header, "close paid_twice,op#")
   } else {
-    (header, "us,debit,requested,2027-01-07T10:00:0#Z")
+    (messages_header, "us,debit,requested,2027-01-07T10:00:0#Z")
   }
 
   // Rows that share no value can't be given away by two columns with the same name.
@@ -355,7 +357,7 @@ test "no message or ruling is passed over, whichever line ends are lost" {
     .replace("us,debit,requested", "network,credit,pending")
   (names, notes) = each(("", ""), (",note", ",n#"), (",", ","), (",a,b", ",n#,n#"))
   row_count = each(1..=5)
-  var lines: List<Text> = [heading.trim() + names]
+  var lines: List<Text> = [heading + names]
   for number in 1..=row_count {
     cells = if number == 1 { row } else { other[..] }
     lines.push("P#,#,{cells}{notes}".replace("#", "{number}"))
@@ -391,21 +393,20 @@ test "a file with no rows is refused just if a name could be an attempt, a time 
     (",note,0,-1,1.5,2027-01-07,close,succeeded,P1", "accepted"),
   )
   end = each("", "\n", "\r\n\n")
-  expect messages_error(header.trim() + names + end) == expected
-  expect rulings_error(rulings_header.trim() + names + end) == expected
+  expect messages_error(messages_header + names + end) == expected
+  expect rulings_error(rulings_header + names + end) == expected
 }
 
 test "a file that has rows may name an extra column by a number, a time or a ruling" {
   names = each(",1", ",1,2,3,4,5,6,7", ",1,2027-01-07T10:00:00Z,close paid_twice")
   cells = ",".repeat(names.count(","))
   message = "P1,1,us,debit,requested,2027-01-07T10:00:00Z"
-  expect read_messages("{header.trim()}{names}\n{message}{cells}\n").size == 1
-  expect read_rulings("{rulings_header.trim()}{names}\nP1,1,close paid_twice,op1{cells}\n").size
-    == 1
+  expect read_messages("{messages_header}{names}\n{message}{cells}\n").size == 1
+  expect read_rulings("{rulings_header}{names}\nP1,1,close paid_twice,op1{cells}\n").size == 1
 }
 
 test "a row in the header is refused even if the later rows are as wide" {
-  joined = "{header.trim()},noteP4,1,settlement,credit,succeeded,2027-01-07T10:05:00Z,ok\n"
+  joined = "{messages_header},noteP4,1,settlement,credit,succeeded,2027-01-07T10:05:00Z,ok\n"
   row = "P4,1,sending_bank,debit,failed,2027-01-07T10:00:00Z,late"
   expect messages_error("{joined}{row}{each(row, ",,,,,,")}\n") == row_in_header
 }
