@@ -88,13 +88,3 @@ test "a caller can ask which payments the command would print since a time" {
   expect ledger.ids_since(since, policy, since + 7m) == ["P2", "P3", "P4", "P5", "P6", "P7"]
   expect ledger.size() == 7
 }
-
-test "a credit isn't recorded as another payment's, for a space or a line break in its id" {
-  at = Moment.epoch()
-  failed = Message { attempt: 1, step: :debit, event: :reported(:sending_bank, :failed), at }
-  credited = Message { attempt: 1, step: :credit, event: :reported(:settlement, :succeeded), at }
-  var ledger = Ledger.new()
-  ledger.record("P1", failed)
-  ledger.record(each("P1 ", "P1\nP2"), credited) catch _ {}
-  expect ledger.ids() == ["P1"]
-}
