@@ -272,6 +272,30 @@ test "no line end is needed after a table's step, or an extra column with a dela
   expect messages_error("{messages_header},escalate_after\n{row},1h") == "accepted"
 }
 
+fn cut_short_in(column: Str, line: Int) -> Text {
+  "line {line}: {column} may be cut short, since the row has no line end"
+}
+
+test "an extra column counts as cut short if it's called payment, attempt, authorities or at" {
+  column = each("payment", "attempt", "at")
+  wider = table_text.trim().replace("after\n", "after,{column}\n").replace("h\n", "h,\n")
+  expect policy_error("{wider},+05") == cut_short_in(column, 4)
+
+  message = "P1,1,us,debit,requested,1970-01-01T00:00:00Z"
+  expect messages_error("{messages_header},authorities\n{message},x")
+    == cut_short_in("authorities", 2)
+
+  ruled = "{rulings_header},at\nP1,1,close paid_twice,op1,10:00"
+  expect rulings_error("{ruled}+05") == cut_short_in("at", 2)
+  expect rulings_error("{ruled}+05:30") == "accepted"
+}
+
+test "a cut delay is reported in its turn among the row's bad values" {
+  cut = with_last_column(table_text, 3, "\n").trim()
+  expect policy_error(cut.replace("3m", "soon")).starts_with("line 4: inquire_after is")
+  expect policy_error(cut.replace("3h", "soon")) == cut_short_in("inquire_every", 4)
+}
+
 const rulings_text = """
   payment,attempt,ruling,by
   P12,12,overrule settlement credit succeeded,op12

@@ -76,6 +76,33 @@ test "the example, however its files are ordered or repeated" with scenarios {
   })
 }
 
+test "payments are printed in order of id, and hearsay or silence settles none" with scenarios {
+  messages = [
+    "p1,1,sending_bank,debit,failed,2027-01-07T10:00:00Z",
+    "P2,1,sending_bank,debit,succeeded,2027-01-07T10:00:00Z",
+    "P2,1,sending_bank,reversal,succeeded,2027-01-07T10:05:00Z",
+    "P10,1,sending_bank,debit,not_found,2027-01-07T08:10:00Z",
+    "P10,1,settlement,debit,timeout,2027-01-07T09:00:00Z",
+    "P1,1,network,debit,failed,2027-01-07T10:08:30Z",
+    "P3,1,sending_bank,debit,succeeded,2027-01-07T10:00:00Z",
+    "P3,1,receiving_bank,credit,succeeded,2027-01-07T10:00:02Z",
+    "P3,1,network,reversal,pending,2027-01-07T10:06:00Z",
+    "P4,1,sending_bank,debit,succeeded,2027-01-07T10:00:00Z",
+    "P4,1,receiving_bank,credit,succeeded,2027-01-07T10:00:02Z",
+    "P4,1,network,credit,failed,2027-01-07T10:00:03Z",
+    "P4,1,sending_bank,reversal,failed,2027-01-07T10:06:00Z",
+  ]
+  expected = """
+    P1 debit_unknown inquire: debit of attempt 1, ask sending_bank and settlement at 2027-01-07T10:10:00.000Z, escalate at 2027-01-07T12:08:30.000Z
+    P10 debit_unknown escalate: a person must look at the debit of attempt 1, since 2027-01-07T10:10:00.000Z
+    P2 credit_unknown inquire: credit of attempt 1, ask receiving_bank and settlement at 2027-01-07T10:01:30.000Z, escalate at 2027-01-07T12:00:00.000Z
+    P3 reversal_unknown wait: reversal of attempt 1, ask sending_bank and settlement at 2027-01-07T10:11:00.000Z, escalate at 2027-01-08T10:06:00.000Z
+    P4 paid done: attempt 1 reached the payee
+    p1 failed retry: attempt 2 may be sent
+    """
+  with_tool(() => { expect run_on(messages) == printed(expected) })
+}
+
 test "--json gives the follow-up, the contradictions and who said what" with scenarios {
   with_tool(() => {
     stdout = run_command("table messages settlement --json --now 2027-01-07T10:10:00Z").stdout
@@ -130,6 +157,45 @@ test "quoted commas and doubled quotes are read" with scenarios {
     """
   with_tool(() => {
     expect run_on(messages, header: "{messages_header},narration") == printed(expected)
+  })
+}
+
+test "each file may have its own order of columns, extra columns and line ends" with scenarios {
+  policy = """
+    authorities,inquire_after,inquire_every,escalate_after,step
+    sending_bank settlement,5m,1h,24h,reversal
+    receiving_bank settlement,90s,15m,2h,credit
+    sending_bank settlement,90s,15m,2h,debit
+    """
+  exported = "\u{feff}at, status,step,from,attempt,payment\r\n"
+    + "2027-01-07T15:30:00+05:30, failed ,debit,sending_bank,1, P2\r\n"
+    + "2027-01-07T15:30:00+05:30,failed,debit,sending_bank,1,P1\r\n"
+  settled = """
+    payment,attempt,from,step,status,at,1,by
+    P2,1,settlement,reversal,succeeded,2027-01-07T10:05:00Z,,batch
+    P1,1,sending_bank,debit,failed,2027-01-07T10:00:00Z,,batch
+    P1,1,settlement,credit,succeeded,2027-01-07T10:05:00Z,,batch
+    """
+  first = ["P1,1,close credited_without_debit,op1", "P2,1,close  reversed_without_debit,op1"]
+  second = """
+    by,payment,attempt,ruling
+    OP2,P2,1,close reversed_without_debit
+    op2,P1,1,close credited_without_debit
+    """
+  expected = """
+    P1 closed done: attempt 1 was put right by hand
+      attempt 1 ruling: close credited_without_debit, by op1 and op2
+    P2 closed done: attempt 1 was put right by hand
+      attempt 1 ruling: close reversed_without_debit, by op1 and op2
+    """
+  with_tool(() => {
+    write_file("policy", policy)
+    write_file("exported", exported)
+    write_file("settled", settled)
+    write_file("first", csv_file(rulings_header, first))
+    write_file("second", second)
+    command = "policy settled exported --now 2027-01-07T10:10:00Z --rulings first --rulings second"
+    expect run_command(command) == printed(expected)
   })
 }
 

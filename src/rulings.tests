@@ -61,9 +61,8 @@ test "an overrule needs that very report, from an authority" {
     Vote { attempt: 1, ruling: :overrule(:network, :credit, :failed), by: "op1" },
     Vote { attempt: 2, ruling: not_refused, by: "op1" },
   )
-  expect assessed(disputed() + [said(:network, :credit, :failed)], votes: [
-    vote,
-  ]) fails MatchesNothing { .. }
+  messages = disputed() + [said(:network, :credit, :failed)]
+  expect assessed(messages, votes: [vote]) fails MatchesNothing { .. }
 }
 
 fn paid(attempt: AttemptNumber) -> List<Message> {

@@ -155,6 +155,34 @@ test "the more urgent of an attempt's two follow-ups is the one that's printed" 
   with_tool(() => { expect run_on(messages) == printed(expected) })
 }
 
+test "of two that are as urgent, the one due first leads, and then the latest" with scenarios {
+  messages = [
+    "P1,1,sending_bank,debit,succeeded,2027-01-07T09:50:00Z",
+    "P1,1,us,credit,inquired,2027-01-07T09:58:00Z",
+    "P1,1,us,reversal,requested,2027-01-07T10:07:59Z",
+    "P2,1,us,debit,requested,2027-01-07T10:09:00Z",
+    "P2,2,us,debit,requested,2027-01-07T10:09:00Z",
+    "P3,1,us,debit,requested,2027-01-07T06:00:00Z",
+    "P3,2,sending_bank,debit,succeeded,2027-01-07T06:30:00Z",
+    "P3,2,receiving_bank,credit,failed,2027-01-07T06:30:02Z",
+    "P3,2,sending_bank,reversal,failed,2027-01-07T06:40:00Z",
+    "P3,3,us,debit,requested,2027-01-07T07:00:00Z",
+    "P4,1,us,debit,requested,2027-01-07T10:00:00Z",
+    "P4,2,us,debit,requested,2027-01-07T10:05:00Z",
+  ]
+  expected = """
+    P1 credit_unknown wait: reversal of attempt 1, ask sending_bank and settlement at 2027-01-07T10:12:59.000Z, escalate at 2027-01-08T10:07:59.000Z
+    P2 debit_unknown wait: debit of attempt 2, ask sending_bank and settlement at 2027-01-07T10:10:30.000Z, escalate at 2027-01-07T12:09:00.000Z
+      also debit_unknown wait: debit of attempt 1, ask sending_bank and settlement at 2027-01-07T10:10:30.000Z, escalate at 2027-01-07T12:09:00.000Z
+    P3 reversal_failed escalate: a person must look at attempt 2
+      also debit_unknown escalate: a person must look at the debit of attempt 1, since 2027-01-07T08:00:00.000Z
+      also debit_unknown escalate: a person must look at the debit of attempt 3, since 2027-01-07T09:00:00.000Z
+    P4 debit_unknown inquire: debit of attempt 1, ask sending_bank and settlement at 2027-01-07T10:01:30.000Z, escalate at 2027-01-07T12:00:00.000Z
+      also debit_unknown inquire: debit of attempt 2, ask sending_bank and settlement at 2027-01-07T10:06:30.000Z, escalate at 2027-01-07T12:05:00.000Z
+    """
+  with_tool(() => { expect run_on(messages) == printed(expected) })
+}
+
 test "a reversal of a failed debit isn't followed up" with scenarios {
   messages = [
     "P1,1,sending_bank,debit,failed,2027-01-07T10:00:00Z",

@@ -4,7 +4,9 @@ import ../main {
   csv_file, noon, printed, refusal, rulings_file, run_on, settlement_file, since_midnight,
   table_file, with_tool,
 }
-import ../samples { messages_header }
+import ../samples { messages_header, rulings_header }
+
+const failed_debit = "P1,1,sending_bank,debit,failed,2027-01-07T10:00:00Z"
 
 test "the command line is checked" with scenarios {
   with_tool(() => {
@@ -51,6 +53,35 @@ test "a table that's cut from 1h30m to 1h doesn't escalate a reversal early" wit
   })
 }
 
+test "part of a delay is called cut short, and part of an authority a bad value" with scenarios {
+  in_delay = table_file.utf8_lossy().replace("24h\n", "1h3")
+  in_authorities = """
+    step,inquire_after,inquire_every,escalate_after,authorities
+    debit,90s,15m,2h,sending_bank settlement
+    credit,90s,15m,2h,receiving_bank settlement
+    reversal,5m,1h,24h,sending_bank settlem
+    """
+  with_tool(() => {
+    expect run_on([failed_debit], policy: in_delay)
+      == refusal("policy: line 4: escalate_after may be cut short, since the row has no line end")
+    expect run_on([failed_debit], policy: in_authorities) == refusal(
+      "policy: line 4: authorities is \"sending_bank settlem\", but should be one or more of sending_bank, network, receiving_bank or settlement, with spaces between"
+    )
+  })
+}
+
+test "a name that's cut from op12 to op1 doesn't pass for a second person" with scenarios {
+  whole = csv_file(rulings_header, [
+    "P1,1,overrule sending_bank debit failed,op12",
+    "P1,1,overrule sending_bank debit failed,op12",
+  ])
+  with_tool(() => {
+    write_file("cut", whole.trim_suffix("2\n"))
+    expect run_on([failed_debit], flags: "--rulings cut")
+      == refusal("cut: line 3: by may be cut short, since the row has no line end")
+  })
+}
+
 fn line_break_in(file: Str, line: Int) -> CommandResult {
   refusal("{file}: line {line}: a cell holds a line break, or a quote is stray")
 }
@@ -80,6 +111,10 @@ test "a line break in one of the table's cells refuses it" with scenarios {
   })
 }
 
+fn row_in_header_of(file: Str) -> CommandResult {
+  refusal("{file}: there's a row in the header, so a line end or the header itself is missing")
+}
+
 test "a row that's appended to a header with no line end refuses the run" with scenarios {
   (flag, joined) = each(
     ("", "{messages_header},noteP4,1,settlement,credit,succeeded,2027-01-07T10:05:00Z,ok\n"),
@@ -96,9 +131,15 @@ test "a row that's appended to a header with no line end refuses the run" with s
     expect run_command("table rows empty") == printed("P4 failed retry: attempt 2 may be sent")
 
     write_file("joined", joined)
-    expect run_command("table rows {flag} joined") == refusal(
-      "joined: there's a row in the header, so a line end or the header itself is missing"
-    )
+    expect run_command("table rows {flag} joined") == row_in_header_of("joined")
+  })
+}
+
+test "a row in the header refuses the run, even if a later row is padded to fit" with scenarios {
+  joined = "{messages_header},noteP4,1,settlement,credit,succeeded,2027-01-07T10:05:00Z,ok"
+  padded = "P4,1,sending_bank,debit,failed,2027-01-07T10:00:00Z,late,,,,,,"
+  with_tool(() => {
+    expect run_on([padded], header: joined) == row_in_header_of("rows")
   })
 }
 

@@ -36,6 +36,33 @@ test "old payments that are still open are printed in full" with scenarios {
   })
 }
 
+test "each kind of open payment is printed, and one person's ruling opens none" with scenarios {
+  messages = [
+    "P1,1,network,debit,timeout,2027-01-04T09:00:00Z",
+    "P2,1,sending_bank,debit,succeeded,2027-01-04T09:00:00Z",
+    "P2,1,receiving_bank,credit,failed,2027-01-04T09:00:02Z",
+    "P3,1,sending_bank,debit,failed,2027-01-04T09:00:00Z",
+    "P3,1,settlement,debit,succeeded,2027-01-04T18:00:00Z",
+    "P4,2,sending_bank,debit,succeeded,2027-01-04T09:00:00Z",
+    "P4,2,receiving_bank,credit,succeeded,2027-01-04T09:00:02Z",
+    "P5,1,sending_bank,debit,succeeded,2027-01-04T09:00:00Z",
+    "P5,1,receiving_bank,credit,succeeded,2027-01-04T09:00:02Z",
+  ]
+  rulings = ["P5,1,overrule receiving_bank credit succeeded,op1"]
+  expected = """
+    P1 debit_unknown escalate: a person must look at the debit of attempt 1, since 2027-01-04T11:00:00.000Z
+    P2 reversal_due reverse: return the debit of attempt 1 to the payer
+    P3 conflict escalate: a person must look at attempt 1
+      attempt 1: the debit is reported as both succeeded and failed
+      attempt 1 reports: sending_bank debit failed, settlement debit succeeded
+    P4 debit_unknown inquire: debit of attempt 1, ask sending_bank and settlement at 2027-01-07T10:10:00.000Z, escalate at 2027-01-07T12:10:00.000Z
+    (1 left out)
+    """
+  with_tool(() => {
+    expect run_on(messages, rulings, flags: since_midnight) == printed(expected)
+  })
+}
+
 test "a message at that very time is recent, in any time zone" with scenarios {
   messages = [
     "P1,1,sending_bank,debit,failed,2027-01-06T18:29:59Z",
