@@ -3,10 +3,11 @@
 // One bad row refuses the whole text. Skipping it could hide the one report that money moved.
 import csv
 import time
+import ./damage
 import ./ledger { PaymentId }
-import ./messages { Answer, AttemptNumber, Event, Message, Participant, Status, Step }
+import ./messages { AttemptNumber, Event, Message, Participant, Status, Step, parse_attempt }
 import ./policy { Authorities, Delay, Policy, StepPolicy }
-import ./rulings { Person, Ruling, Trouble, Vote }
+import ./rulings { Person, Ruling, Trouble, Vote, parse_ruling }
 
 pub data InvalidInput { line: Int?, reason: Text }
 
@@ -84,12 +85,12 @@ pub fn read_rulings(text: Str) -> List<RulingEntry> {
 type Row { reader: read csv.Reader, file_text: Str }
 
 fn each_row(text: Str, columns: [Text], handle: fn(Row) fails InvalidInput) {
-  if first_row_with_line_break(text) is some(line) {
+  if damage.first_row_with_line_break(text) is some(line) {
     fail InvalidInput { line, reason: "a cell holds a line break, or a quote is stray" }
   }
 
   // A table that has lost a row is refused anyway, since each step needs one.
-  if columns != policy_columns and has_row_in_header(text, columns) {
+  if columns != policy_columns and damage.has_row_in_header(text, columns) {
     reason = "there's a row in the header, so a line end or the header itself is missing"
     fail InvalidInput { line: none, reason }
   }
@@ -111,82 +112,11 @@ fn each_row(text: Str, columns: [Text], handle: fn(Row) fails InvalidInput) {
 
     if last_line is some(line)
         and reader.names.last() is some(column)
-        and may_be_cut_short(text, column, columns) {
+        and damage.may_be_cut_short(text, column, columns) {
       fail cut_short(line, column)
     }
   } catch csv.ParseError(e) {
     fail InvalidInput { line: e.line, reason: "{e.kind.message()}" }
-  }
-}
-
-// Two stray quotes make one valid cell of all the rows between them, so no cell may span lines.
-// Returns the line on which the first such row starts. This goes by the text, and not by the
-// reader's cells, since such a row is often too misshapen for the reader to return.
-fn first_row_with_line_break(text: Str) -> Int? {
-  var rest = text.trim_prefix("\u{feff}")
-  loop {
-    // The reader refuses a quote that's never closed, or that opens in the middle of a cell.
-    (before, some(opened)) = rest.cut('"') else return none
-    (quoted, some(after)) = opened.cut('"') else return none
-    if before.bytes.last() is some(byte) and byte is not ',' | '\n' { return none }
-
-    if quoted.has('\n') or quoted.has('\r') {
-      return 1 + text[..text.size - opened.size].count("\n")
-    }
-
-    rest = after
-  }
-}
-
-// A row that's appended to a header with no line end passes for the names of extra columns. This
-// reads the header as a plain row, since those names may repeat, or have spoiled one that's needed.
-fn has_row_in_header(text: Str, columns: [Text]) -> Bool {
-  var reader = csv.reader(text, ',')
-  _ = reader.next() catch _ { return false }  // `each_row` reports text that isn't CSV.
-  names = reader.row.map(name => copy name.trim())
-  has_rows = reader.next() catch _ { return false }
-  if has_rows { return lines_up_as_row(names, columns) }
-  names.any(name => Telltale.all.any(column => column.accepts(name)))
-}
-
-// The columns whose values give a row away.
-type Telltale = attempt | at | ruling
-
-fn Telltale.accepts(self, text: Str) -> Bool {
-  match self {
-    :attempt => parse_attempt(text) is not none
-    :at => time.parse(text) is not none
-    :ruling => parse_ruling(text) is not none
-  }
-}
-
-// Later rows are too short for such a header, unless they've been joined or padded too. Then one
-// odd name isn't enough, and each value has to be where the header's own row would have it.
-fn lines_up_as_row(names: [Text], columns: [Text]) -> Bool {
-  telltales = Telltale.all.filter(column => columns.has(column.name))
-
-  // Each row adds all of its cells but the first, which is lost in the name before it.
-  for added in columns.size..=(names.size - 1) / 2 {
-    if (names.size - 1) % added != 0 { continue }
-    is_row = telltales.all(
-      column => names[..=added].find(column.name) is some(at)
-        and (at == 0 or column.accepts(names[at + added]))
-    )
-    if is_row { return true }
-  }
-
-  false
-}
-
-// Part of a file's last cell can pass for a whole one, as P1 can for P12, or +05 for +05:30.
-// `Row.delay` checks its own.
-fn may_be_cut_short(text: Str, last_column: Str, columns: [Text]) -> Bool {
-  if text.ends_with("\n") { return false }
-  match last_column {
-    "payment" | "attempt" | "authorities" => true
-    "by" => columns.has("by")  // In the other files, it's an extra column.
-    "at" => text.last_bytes(3).bytes is ['+' | '-', _, _]
-    else => false
   }
 }
 
@@ -241,8 +171,6 @@ fn Row.attempt(self) -> AttemptNumber {
   parse_attempt(@cell("attempt")) else fail @invalid("attempt", "a whole number from 1 up")
 }
 
-fn parse_attempt(text: Str) -> AttemptNumber? { AttemptNumber.of(try text.to_int()) }
-
 fn Row.event(self) -> Event {
   if @cell("from") == "us" {
     return match @cell("status") {
@@ -269,17 +197,6 @@ fn Row.ruling(self) -> Ruling {
       "ruling",
       "overrule with a participant, a step and succeeded or failed, or close with one of {troubles}",
     )
-  }
-}
-
-fn parse_ruling(text: Str) -> Ruling? {
-  match text.words().list() {
-    ["overrule", from, step, status] => {
-      answer = try Answer.of(try Status.from_name(status))
-      :overrule(try Participant.from_name(from), try Step.from_name(step), answer)
-    }
-    ["close", trouble] => :close(try Trouble.from_name(trouble))
-    else => none
   }
 }
 

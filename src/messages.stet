@@ -12,6 +12,8 @@ pub type Answer = Status where it is :succeeded | :failed
 // A payment's attempts are numbered from 1, so that one which nobody has mentioned shows as a gap.
 pub type AttemptNumber = Int where it >= 1
 
+pub fn parse_attempt(text: Str) -> AttemptNumber? { AttemptNumber.of(try text.to_int()) }
+
 pub type Event =
   | reported(Participant, Status)
   | requested  // The company asked for the step to be carried out.

@@ -1,6 +1,6 @@
 // What people can decide about an attempt, and who has decided it.
 import ./attempts { Contradiction }
-import ./messages { Answer, AttemptNumber, Participant, Step }
+import ./messages { Answer, AttemptNumber, Participant, Status, Step }
 
 // A disputed step isn't among these, since only one of its answers can really have happened.
 pub table Trouble        | contradiction: Contradiction? {
@@ -21,6 +21,17 @@ Ruling is Shown {
       :overrule(from, step, answer) => "overrule {from} {step} {answer}"
       :close(trouble) => "close {trouble}"
     }
+  }
+}
+
+pub fn parse_ruling(text: Str) -> Ruling? {
+  match text.words().list() {
+    ["overrule", from, step, status] => {
+      answer = try Answer.of(try Status.from_name(status))
+      :overrule(try Participant.from_name(from), try Step.from_name(step), answer)
+    }
+    ["close", trouble] => :close(try Trouble.from_name(trouble))
+    else => none
   }
 }
 
