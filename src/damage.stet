@@ -5,6 +5,23 @@ import time
 import ./messages { parse_attempt }
 import ./rulings { parse_ruling }
 
+// The columns that one kind of file needs, and those in which to look for damage.
+pub data Layout {
+  columns: List<Text>,
+  telltales: List<Telltale>,  // Their values give away a row that's joined to the header.
+  cuttable: List<Text>,       // Part of one of their values could pass for a whole one.
+}
+
+pub type Telltale = attempt | at | ruling
+
+fn Telltale.accepts(self, text: Str) -> Bool {
+  match self {
+    :attempt => parse_attempt(text) is not none
+    :at => time.parse(text) is not none
+    :ruling => parse_ruling(text) is not none
+  }
+}
+
 // Two stray quotes make one valid cell of all the rows between them, so no cell may span lines.
 // Returns the line on which the first such row starts. This goes by the text, and not by the
 // reader's cells, since such a row is often too misshapen for the reader to return.
@@ -26,35 +43,24 @@ pub fn first_row_with_line_break(text: Str) -> Int? {
 
 // A row that's appended to a header with no line end passes for the names of extra columns. This
 // reads the header as a plain row, since those names may repeat, or have spoiled one that's needed.
-pub fn has_row_in_header(text: Str, columns: [Text]) -> Bool {
+pub fn has_row_in_header(text: Str, layout: Layout) -> Bool {
+  if layout.telltales.is_empty() { return false }
+
   var reader = csv.reader(text, ',')
   _ = reader.next() catch _ { return false }  // The reader reports text that isn't CSV.
   names = reader.row.map(name => copy name.trim())
   has_rows = reader.next() catch _ { return false }
-  if has_rows { return lines_up_as_row(names, columns) }
+  if has_rows { return lines_up_as_row(names, layout) }
   names.any(name => Telltale.all.any(column => column.accepts(name)))
-}
-
-// The columns whose values give a row away.
-type Telltale = attempt | at | ruling
-
-fn Telltale.accepts(self, text: Str) -> Bool {
-  match self {
-    :attempt => parse_attempt(text) is not none
-    :at => time.parse(text) is not none
-    :ruling => parse_ruling(text) is not none
-  }
 }
 
 // Later rows are too short for such a header, unless they've been joined or padded too. Then one
 // odd name isn't enough, and each value has to be where the header's own row would have it.
-fn lines_up_as_row(names: [Text], columns: [Text]) -> Bool {
-  telltales = Telltale.all.filter(column => columns.has(column.name))
-
+fn lines_up_as_row(names: [Text], layout: Layout) -> Bool {
   // Each row adds all of its cells but the first, which is lost in the name before it.
-  for added in columns.size..=(names.size - 1) / 2 {
+  for added in layout.columns.size..=(names.size - 1) / 2 {
     if (names.size - 1) % added != 0 { continue }
-    is_row = telltales.all(
+    is_row = layout.telltales.all(
       column => names[..=added].find(column.name) is some(at)
         and (at == 0 or column.accepts(names[at + added]))
     )
@@ -64,14 +70,15 @@ fn lines_up_as_row(names: [Text], columns: [Text]) -> Bool {
   false
 }
 
-// Part of a file's last cell can pass for a whole one, as P1 can for P12, or +05 for +05:30.
-// `Row.delay` checks its own.
-pub fn may_be_cut_short(text: Str, last_column: Str, columns: [Text]) -> Bool {
-  if text.ends_with("\n") { return false }
-  match last_column {
-    "payment" | "attempt" | "authorities" => true
-    "by" => columns.has("by")  // In the other files, it's an extra column.
-    "at" => text.last_bytes(3).bytes is ['+' | '-', _, _]
-    else => false
-  }
+pub data CutCell { line: Int, column: Text }
+
+// Returns the file's last cell, if it has no line end and may be only part of what was written, as
+// P1 may be of P12, or 1h of 1h30m.
+pub fn cut_cell(text: Str, last_column: Str?, layout: Layout) -> CutCell? {
+  if text.ends_with("\n") { return none }
+  column = try layout.cuttable.first_where(name => name == last_column)
+
+  // Part of a time is valid only if it stops in its zone, as +05 does in +05:30.
+  if column == "at" and text.last_bytes(3).bytes is not ['+' | '-', _, _] { return none }
+  CutCell { line: 1 + text.count("\n"), column }
 }

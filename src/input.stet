@@ -3,7 +3,7 @@
 // One bad row refuses the whole text. Skipping it could hide the one report that money moved.
 import csv
 import time
-import ./damage
+import ./damage { CutCell, Layout }
 import ./ledger { PaymentId }
 import ./messages { AttemptNumber, Event, Message, Participant, Status, Step, parse_attempt }
 import ./policy { Authorities, Delay, Policy, StepPolicy }
@@ -22,17 +22,32 @@ pub data Entry { payment: PaymentId, message: Message }
 // The line is kept for the error, in case the ruling turns out to match nothing.
 pub data RulingEntry { payment: PaymentId, vote: Vote, line: Int }
 
-const policy_columns: List<Text> = [
-  "step", "authorities", "inquire_after", "inquire_every", "escalate_after",
-]
+// These count even where they're only extra columns.
+const cuttable_in_any_file: List<Text> = ["payment", "attempt", "authorities", "at"]
 
-const message_columns: List<Text> = ["payment", "attempt", "from", "step", "status", "at"]
+const delay_columns: List<Text> = ["inquire_after", "inquire_every", "escalate_after"]
 
-const ruling_columns: List<Text> = ["payment", "attempt", "ruling", "by"]
+const policy_layout = Layout {
+  columns: ["step", "authorities"] + delay_columns,
+  telltales: [],  // A table that has lost a row is refused anyway, since each step needs one.
+  cuttable: cuttable_in_any_file + delay_columns,
+}
+
+const messages_layout = Layout {
+  columns: ["payment", "attempt", "from", "step", "status", "at"],
+  telltales: [:attempt, :at],
+  cuttable: cuttable_in_any_file,
+}
+
+const rulings_layout = Layout {
+  columns: ["payment", "attempt", "ruling", "by"],
+  telltales: [:attempt, :ruling],
+  cuttable: cuttable_in_any_file + ["by"],
+}
 
 pub fn read_policy(text: Str) -> Policy {
   var steps = Map<Step, StepPolicy>()
-  each_row(text, policy_columns, row => {
+  each_row(text, policy_layout, row => {
     step = row.step()
     if steps.has(step) { fail row.invalid("step", "a step that has no row yet") }
     steps[step] = StepPolicy {
@@ -56,7 +71,7 @@ fn required_step(steps: Map<Step, StepPolicy>, step: Step) -> StepPolicy {
 
 pub fn read_messages(text: Str) -> List<Entry> {
   var entries = List<Entry>()
-  each_row(text, message_columns, row => {
+  each_row(text, messages_layout, row => {
     payment = row.payment()
     message = Message {
       attempt: row.attempt(),
@@ -73,7 +88,7 @@ pub fn read_messages(text: Str) -> List<Entry> {
 
 pub fn read_rulings(text: Str) -> List<RulingEntry> {
   var entries = List<RulingEntry>()
-  each_row(text, ruling_columns, row => {
+  each_row(text, rulings_layout, row => {
     payment = row.payment()
     vote = Vote { attempt: row.attempt(), ruling: row.ruling(), by: row.person() }
     entries.push(RulingEntry { payment, vote, line: row.reader.line })
@@ -82,15 +97,14 @@ pub fn read_rulings(text: Str) -> List<RulingEntry> {
   entries
 }
 
-type Row { reader: read csv.Reader, file_text: Str }
+type Row { reader: read csv.Reader, cut: CutCell? }
 
-fn each_row(text: Str, columns: [Text], handle: fn(Row) fails InvalidInput) {
+fn each_row(text: Str, layout: Layout, handle: fn(Row) fails InvalidInput) {
   if damage.first_row_with_line_break(text) is some(line) {
     fail InvalidInput { line, reason: "a cell holds a line break, or a quote is stray" }
   }
 
-  // A table that has lost a row is refused anyway, since each step needs one.
-  if columns != policy_columns and damage.has_row_in_header(text, columns) {
+  if damage.has_row_in_header(text, layout) {
     reason = "there's a row in the header, so a line end or the header itself is missing"
     fail InvalidInput { line: none, reason }
   }
@@ -100,28 +114,24 @@ fn each_row(text: Str, columns: [Text], handle: fn(Row) fails InvalidInput) {
     reader.rename_columns(name => name.trim())
 
     // This comes before the rows, or any lone line would pass for an empty file.
-    if columns.first_where(column => not reader.names.has(column)) is some(column) {
+    if layout.columns.first_where(column => not reader.names.has(column)) is some(column) {
       fail InvalidInput { line: none, reason: "the header has no column called {column}" }
     }
 
-    var last_line: Int? = none
+    last_cell = damage.cut_cell(text, reader.names.last(), layout)
     while reader.next() {
-      handle(Row { reader, file_text: text })
-      last_line = reader.line
-    }
-
-    if last_line is some(line)
-        and reader.names.last() is some(column)
-        and damage.may_be_cut_short(text, column, columns) {
-      fail cut_short(line, column)
+      cut = if last_cell?.line == reader.line { last_cell } else { none }
+      handle(Row { reader, cut })
+      if cut is some(cell) { fail cut_short(cell) }
     }
   } catch csv.ParseError(e) {
     fail InvalidInput { line: e.line, reason: "{e.kind.message()}" }
   }
 }
 
-fn cut_short(line: Int, column: Str) -> InvalidInput {
-  InvalidInput { line, reason: "{column} may be cut short, since the row has no line end" }
+fn cut_short(cell: CutCell) -> InvalidInput {
+  reason = "{cell.column} may be cut short, since the row has no line end"
+  InvalidInput { line: cell.line, reason }
 }
 
 fn Row.cell(self, column: Str) -> Str {
@@ -154,9 +164,7 @@ fn Row.authorities(self) -> Authorities {
 
 fn Row.delay(self, column: Str) -> Delay {
   // This comes first, so that 1h30m gets the same error whether it's cut to 1h or to 1h3.
-  if @reader.names.last() == column and @reader.line > @file_text.count("\n") {
-    fail cut_short(@reader.line, column)
-  }
+  if @cut is some(cell) and cell.column == column { fail cut_short(cell) }
 
   if time.parse_duration(@cell(column)) is some(delay) and delay > 0s { return delay }
   fail @invalid(column, "a time above zero, such as 90s, 15m or 24h")
