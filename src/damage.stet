@@ -50,24 +50,33 @@ pub fn has_row_in_header(text: Str, layout: Layout) -> Bool {
   _ = reader.next() catch _ { return false }  // The reader reports text that isn't CSV.
   names = reader.row.map(name => copy name.trim())
   has_rows = reader.next() catch _ { return false }
-  if has_rows { return lines_up_as_row(names, layout) }
+  if has_rows { return splits_into_rows(names, layout) }
   names.any(name => Telltale.all.any(column => column.accepts(name)))
 }
 
 // Later rows are too short for such a header, unless they've been joined or padded too. Then one
-// odd name isn't enough, and each value has to be where the header's own row would have it.
-fn lines_up_as_row(names: [Text], layout: Layout) -> Bool {
-  // Each row adds all of its cells but the first, which is lost in the name before it.
-  for added in layout.columns.size..=(names.size - 1) / 2 {
-    if (names.size - 1) % added != 0 { continue }
-    is_row = layout.telltales.all(
-      column => names[..=added].find(column.name) is some(at)
-        and (at == 0 or column.accepts(names[at + added]))
-    )
-    if is_row { return true }
+// odd name isn't enough. The names have to split into a narrower header and whole rows, each of
+// which shares its first cell with the end of the line before. With a width of 5:
+//
+//     names    payment,attempt,ruling,by,noteP4,1,close paid_twice,op1,ok
+//     header   payment,attempt,ruling,by,noteP4
+//     row                                noteP4,1,close paid_twice,op1,ok
+fn splits_into_rows(names: [Text], layout: Layout) -> Bool {
+  narrowest = layout.columns.size + 1  // The name that's spoiled has to be an extra column's.
+  widest = (names.size + 1) / 2        // That leaves just one row.
+  for width in narrowest..=widest {
+    if (names.size - width) % (width - 1) != 0 { continue }
+    header = names[..width]
+    first_row = names[width - 1..][..width]
+    if layout.telltales.all(column => column.lines_up(header, first_row)) { return true }
   }
 
   false
+}
+
+// Whether the row has a valid value in this column. Its spoiled first cell always passes.
+fn Telltale.lines_up(self, header: [Text], row: [Text]) -> Bool {
+  header.find(@name) is some(at) and (at == 0 or @accepts(row[at]))
 }
 
 pub data CutCell { line: Int, column: Text }
