@@ -3,6 +3,8 @@
 // This is all that another project sees. Start with a `Ledger`.
 pub module
 
+import ./src/actions
+import ./src/advice
 import ./src/attempts
 import ./src/evidence
 import ./src/input
@@ -43,10 +45,10 @@ pub type MatchesNothing = rulings.MatchesNothing
 
 // What's advised, and the evidence for it.
 pub type Assessment = payments.Assessment
-pub type Action = payments.Action
+pub type Action = actions.Action
 pub type Standing = attempts.Standing
 pub type FollowUp = schedule.FollowUp
-pub type AttemptSummary = payments.AttemptSummary
+pub type AttemptSummary = advice.AttemptSummary
 pub type RulingSummary = rulings.RulingSummary
 pub type Contradiction = attempts.Contradiction
 pub type Report = attempts.Report

@@ -1,11 +1,12 @@
 // Compares the library with a slow model that searches the raw messages for every fact.
 import random
+import ./actions { Action }
 import ./attempts { Contradiction, Findings, Report, Standing }
 import ./evidence { Finding }
 import ./ledger { Ledger }
 import ./messages { Answer, AttemptNumber, Event, Message, Participant, Status, Step }
 import ./output { as_text }
-import ./payments { Action, Assessment, Payment }
+import ./payments { Assessment, Payment }
 import ./policy { Policy, StepPolicy }
 import ./rulings { Ruling, Trouble, Vote }
 import ./samples {

@@ -1,10 +1,12 @@
 // Writes an assessment for a person or a program to read.
 import json { Json }
 import time
+import ./actions { Action }
+import ./advice { AttemptSummary }
 import ./attempts { Standing }
 import ./evidence { Evidence, Finding }
 import ./messages { AttemptNumber, Participant, Status }
-import ./payments { Action, Assessment, AttemptSummary }
+import ./payments { Assessment }
 import ./rulings { RulingSummary }
 import ./schedule { FollowUp }
 

@@ -1,12 +1,16 @@
-// One payment: all of its attempts together, and what to do about it next.
+// One payment: the messages and votes that it has recorded, and the assessment that's put together
+// from its attempts' own advice.
 part proofs/advice, proofs/contradictions, proofs/deadlines, proofs/order, proofs/votes
 
-import ./attempts { Attempt, Contradiction, Findings, Report, Standing }
+import ./actions { Action }
+import ./advice { AttemptSummary, lists_paid_twice, summarize }
+import ./attempts { Attempt, Contradiction, Standing }
 import ./evidence { Evidence }
 import ./messages { AttemptNumber, Message, Step }
 import ./policy { Policy }
+import ./ranking { is_more_pressing, most_urgent }
 import ./rulings { MatchesNothing, Ruling, RulingSummary, Trouble, Vote, Votes }
-import ./schedule { FollowUp, follow_up, is_late, is_overdue, starts_between, starts_clock }
+import ./schedule { FollowUp, is_late, is_overdue, starts_clock }
 
 pub type Payment {
   attempts: Map<AttemptNumber, Attempt> = Map(),
@@ -20,28 +24,6 @@ pub type Payment {
       (@attempts.get(number) else Attempt {}).obeys(ruling) == @votes.is_in_force(number, ruling)
     }
   }
-
-// When attempts call for different actions, the payment takes the most urgent. So `retry`, which is
-// the least urgent, needs every attempt to agree.
-pub table Action | urgency: Int {
-  retry          | 0
-  done           | 1
-  wait           | 2
-  inquire        | 3
-  reverse        | 4
-  escalate       | 5
-}
-
-pub data AttemptSummary {
-  number: AttemptNumber,
-  standing: Standing,
-  action: Action,  // As if it were the only attempt. Only the payment's action allows a retry.
-  evidence: Attempt,
-  findings: Findings,
-  contradictions: List<Contradiction>,
-  reports: List<Report> = [],  // The authorities' answers, if there's a contradiction.
-  follow_up: FollowUp?,        // Present while a step's outcome is unknown.
-}
 
 pub data Assessment {
   standing: Standing,
@@ -244,7 +226,7 @@ pub fn Payment.assess(self, policy: Policy, now: Moment) -> Assessment {
     summary = summarize(number, attempt, @is_paid_twice(policy), policy, now)
     summary.action.urgency <= action.urgency
       and (summary.standing != :conflict or lead.standing == :conflict)
-      and not summary.is_more_pressing(lead)
+      and not is_more_pressing(summary, lead)
   }
 
   // And so does this, which follows from it.
@@ -353,165 +335,4 @@ fn Payment.summaries(self, policy: Policy, now: Moment) -> List<AttemptSummary> 
 
   is_paid_twice = @is_paid_twice(policy)
   @numbers().map(number => summarize(number, @attempt(number), is_paid_twice, policy, now))
-}
-
-fn summarize(
-  number: AttemptNumber,
-  attempt: Attempt,
-  is_paid_twice: Bool,
-  policy: Policy,
-  now: Moment,
-) -> AttemptSummary {
-  claim result.number == number
-  claim result.standing
-    == if lists_paid_twice(attempt, is_paid_twice, policy) {
-      :conflict
-    } else {
-      attempt.standing(policy)
-    }
-
-  claim (result.follow_up is none) == (unknown_step(result.standing) is none)
-  claim if result.follow_up is some(next) {
-    attempt.follows_up(policy, next.step)
-      and next.due_at() <= now + policy.for_step(next.step).escalate_after
-  }
-
-  claim if is_overdue(attempt, policy, now) { result.action == :escalate }
-  claim every moment: Moment {
-    if is_overdue(attempt, policy, moment) {
-      result.standing == :conflict
-        or result.follow_up is some(next)
-          and (next.due_at() <= moment
-            or attempt.follows_up(policy, :reversal)
-              and starts_between(attempt, :reversal, moment, now))
-    }
-  }
-
-  claim if result.follow_up is some(next) and next.escalate_at <= now < now + 1us {
-    is_overdue(attempt, policy, now)
-  }
-
-  var standing = attempt.standing(policy), contradictions = attempt.contradictions(policy)
-  if lists_paid_twice(attempt, is_paid_twice, policy) {
-    standing = :conflict
-    contradictions.push(:paid_twice)
-  }
-
-  next = unknown_step(standing).map(step => most_urgent_follow_up(attempt, step, policy, now))
-  AttemptSummary {
-    number,
-    standing,
-    action: action_for(standing, next, now),
-    evidence: attempt,
-    findings: attempt.findings(policy),
-    contradictions,
-    reports: if standing == :conflict { attempt.reports(policy) } else { [] },
-    follow_up: next,
-  }
-}
-
-fn lists_paid_twice(attempt: Attempt, is_paid_twice: Bool, policy: Policy) -> Bool {
-  claim result
-    == (is_paid_twice
-      and attempt.knows(policy, :credit, :succeeded)
-      and not attempt.obeys(:close(:paid_twice)))
-
-  is_paid_twice and attempt.is_credited(policy) and not attempt.has_close(:paid_twice)
-}
-
-table unknown_step(standing: Standing) -> Step? {
-  :debit_unknown    => :debit
-  :credit_unknown   => :credit
-  :reversal_unknown => :reversal
-  else              => none
-}
-
-// Chooses between the step that the attempt is waiting for and any reversal that's open beside it.
-fn most_urgent_follow_up(attempt: Attempt, step: Step, policy: Policy, now: Moment) -> FollowUp {
-  awaited = follow_up(attempt, step, policy, now)
-  if step == :reversal or not attempt.has_open_reversal(policy) { return awaited }
-
-  reversal = follow_up(attempt, :reversal, policy, now)
-  if rank(reversal, now) < rank(awaited, now) { reversal } else { awaited }
-}
-
-// The more urgent action comes first, and then the one that's due sooner.
-fn rank(next: FollowUp, now: Moment) -> (Int, Moment) {
-  (-action_due(next, now).urgency, next.due_at())
-}
-
-fn action_for(standing: Standing, chase: FollowUp?, now: Moment) -> Action {
-  match standing {
-    :conflict | :reversal_failed => :escalate
-    :reversal_due => :reverse
-    :paid | :closed => :done
-    :failed | :reversed => :retry
-    :debit_unknown | :credit_unknown | :reversal_unknown =>
-      action_due(chase else panic("an unknown step has a follow-up"), now)
-  }
-}
-
-fn action_due(next: FollowUp, now: Moment) -> Action {
-  if now >= next.escalate_at { :escalate } else if now >= next.due_at() { :inquire } else { :wait }
-}
-
-// Whether this attempt, and not the other, should speak for the payment.
-fn AttemptSummary.outranks(self, other: AttemptSummary) -> Bool {
-  if (@standing == :conflict) != (other.standing == :conflict) { return @standing == :conflict }
-  if @action != other.action { return @action.urgency > other.action.urgency }
-  if @follow_up is some(mine)
-      and other.follow_up is some(theirs)
-      and mine.due_at() != theirs.due_at() {
-    return mine.due_at() < theirs.due_at()
-  }
-
-  @number > other.number
-}
-
-// Unlike `outranks`, this leaves ties unbroken.
-spec fn AttemptSummary.is_more_pressing(self, other: AttemptSummary) -> Bool {
-  if @standing == :conflict or other.standing == :conflict {
-    other.standing != :conflict
-  } else if @action != other.action {
-    @action.urgency > other.action.urgency
-  } else {
-    @follow_up is some(mine) and other.follow_up is some(theirs) and mine.due_at() < theirs.due_at()
-  }
-}
-
-fn most_urgent(attempts: [AttemptSummary]) -> AttemptSummary {
-  require not attempts.is_empty()
-  proved require every attempt in attempts {
-    if attempt.standing == :conflict { attempt.action == :escalate }
-  }
-
-  claim attempts.has(result)
-  claim every attempt in attempts { attempt.action.urgency <= result.action.urgency }
-  claim every attempt in attempts {
-    if attempt.standing == :conflict { result.standing == :conflict }
-  }
-
-  claim every attempt in attempts { not attempt.is_more_pressing(result) }
-
-  // Those with a due time are compared first. A failed reversal has none, so in a single pass it
-  // could displace the attempt that's due first, and then give way to one that's due later.
-  var lead = attempts.first_where(attempt => attempt.follow_up is not none) else attempts[0]
-  for at, attempt in attempts {
-    invariant lead.follow_up is not none or every other in attempts { other.follow_up is none }
-    invariant every seen in attempts[..at] {
-      seen.follow_up is none or not seen.is_more_pressing(lead)
-    }
-
-    if attempt.follow_up is not none and attempt.outranks(lead) { lead = attempt }
-  }
-
-  for at, attempt in attempts {
-    invariant every index, other in attempts {
-      if index < at or other.follow_up is not none { not other.is_more_pressing(lead) }
-    }
-
-    if attempt.follow_up is none and attempt.outranks(lead) { lead = attempt }
-  }
-
-  lead
 }

@@ -1,8 +1,9 @@
 // What several modules' tests share: a table, the files' headers, and short ways to write messages
 // and to assess them.
+import ./actions { Action }
 import ./attempts { Standing }
 import ./messages { AttemptNumber, Event, Message, Participant, Status, Step }
-import ./payments { Action, Assessment, Payment }
+import ./payments { Assessment, Payment }
 import ./policy { Policy, StepPolicy }
 import ./rulings { Ruling, Trouble, Vote }
 
