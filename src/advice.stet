@@ -1,5 +1,5 @@
 // What to do about one attempt, as if it were the payment's only one.
-import ./actions { Action }
+import ./actions { Action, Priority }
 import ./attempts { Attempt, Contradiction, Findings, Report, Standing }
 import ./messages { AttemptNumber, Step }
 import ./policy { Policy }
@@ -14,6 +14,10 @@ pub data AttemptSummary {
   contradictions: List<Contradiction>,
   reports: List<Report> = [],  // The authorities' answers, if there's a contradiction.
   follow_up: FollowUp?,        // Present while a step's outcome is unknown.
+}
+
+internal fn AttemptSummary.priority(self) -> Priority {
+  Priority { action: @action, due_at: @follow_up.map(next => next.due_at()) }
 }
 
 pub fn summarize(
@@ -93,12 +97,15 @@ fn most_urgent_follow_up(attempt: Attempt, step: Step, policy: Policy, now: Mome
   if step == :reversal or not attempt.has_open_reversal(policy) { return awaited }
 
   reversal = follow_up(attempt, :reversal, policy, now)
-  if rank(reversal, now) < rank(awaited, now) { reversal } else { awaited }
+  if priority_of(reversal, now).comes_before(priority_of(awaited, now)) {
+    reversal
+  } else {
+    awaited
+  }
 }
 
-// The more urgent action comes first, and then the one that's due sooner.
-fn rank(next: FollowUp, now: Moment) -> (Int, Moment) {
-  (-action_due(next, now).urgency, next.due_at())
+fn priority_of(next: FollowUp, now: Moment) -> Priority {
+  Priority { action: action_due(next, now), due_at: next.due_at() }
 }
 
 fn action_for(standing: Standing, chase: FollowUp?, now: Moment) -> Action {

@@ -44,13 +44,8 @@ fn outranks(one: AttemptSummary, other: AttemptSummary) -> Bool {
     return one.standing == :conflict
   }
 
-  if one.action != other.action { return one.action.urgency > other.action.urgency }
-  if one.follow_up is some(mine)
-      and other.follow_up is some(theirs)
-      and mine.due_at() != theirs.due_at() {
-    return mine.due_at() < theirs.due_at()
-  }
-
+  if one.priority().comes_before(other.priority()) { return true }
+  if other.priority().comes_before(one.priority()) { return false }
   one.number > other.number
 }
 
