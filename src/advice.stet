@@ -29,7 +29,7 @@ pub fn summarize(
 ) -> AttemptSummary {
   claim result.number == number
   claim result.standing
-    == if lists_paid_twice(attempt, is_paid_twice, policy) {
+    == if has_unclosed_paid_twice(attempt, is_paid_twice, policy) {
       :conflict
     } else {
       attempt.standing(policy)
@@ -57,7 +57,7 @@ pub fn summarize(
   }
 
   var standing = attempt.standing(policy), contradictions = attempt.contradictions(policy)
-  if lists_paid_twice(attempt, is_paid_twice, policy) {
+  if has_unclosed_paid_twice(attempt, is_paid_twice, policy) {
     standing = :conflict
     contradictions.push(:paid_twice)
   }
@@ -75,7 +75,7 @@ pub fn summarize(
   }
 }
 
-pub fn lists_paid_twice(attempt: Attempt, is_paid_twice: Bool, policy: Policy) -> Bool {
+pub fn has_unclosed_paid_twice(attempt: Attempt, is_paid_twice: Bool, policy: Policy) -> Bool {
   claim result
     == (is_paid_twice
       and attempt.knows(policy, :credit, :succeeded)

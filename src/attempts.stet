@@ -8,7 +8,7 @@ pub data Attempt {
   debit: Evidence = Evidence.new(),
   credit: Evidence = Evidence.new(),
   reversal: Evidence = Evidence.new(),
-  closed: [Bool; 5] = [false; 5],  // Whether a `close` is in force, indexed by Trouble.
+  closes_in_force: [Bool; 5] = [false; 5],  // Indexed by Trouble.
 }
 
 pub data Findings { debit: Finding, credit: Finding, reversal: Finding }
@@ -74,7 +74,7 @@ internal fn Attempt.matches(self, ruling: Ruling, policy: Policy) -> Bool {
       policy.for_step(step).authorities.has(from) and @evidence(step).has_report(from, answer)
     :close(trouble) => match trouble.contradiction {
       some(:paid_twice) => found.credit.says_succeeded()
-      some(contradiction) => found.shows(contradiction)
+      some(contradiction) => found.shows_even_if_closed(contradiction)
       none =>
         found.debit.says_succeeded() and found.credit.says_failed() and found.reversal.says_failed()
     }
@@ -101,7 +101,7 @@ internal fn Attempt.enforce(edit self, ruling: Ruling) {
     :overrule(from, :debit, answer) => @debit.overrule(from, answer)
     :overrule(from, :credit, answer) => @credit.overrule(from, answer)
     :overrule(from, :reversal, answer) => @reversal.overrule(from, answer)
-    :close(trouble) => @closed[Int(trouble)] = true
+    :close(trouble) => @closes_in_force[Int(trouble)] = true
   }
 }
 
@@ -112,7 +112,7 @@ pub spec fn Attempt.obeys(self, ruling: Ruling) -> Bool {
   }
 }
 
-pub fn Attempt.has_close(self, trouble: Trouble) -> Bool { @closed[Int(trouble)] }
+pub fn Attempt.has_close(self, trouble: Trouble) -> Bool { @closes_in_force[Int(trouble)] }
 
 pub fn Attempt.has_any_close(self) -> Bool { Trouble.all.any(trouble => @has_close(trouble)) }
 
@@ -192,7 +192,8 @@ internal fn Attempt.has_open_reversal(self, policy: Policy) -> Bool {
     and not @debit.finding(policy.debit.authorities).says_failed()
 }
 
-pub fn Findings.shows(self, contradiction: Contradiction) -> Bool {
+// A `close` changes no finding.
+pub fn Findings.shows_even_if_closed(self, contradiction: Contradiction) -> Bool {
   match contradiction {
     :debit_disputed => @debit == :disputed
     :credit_disputed => @credit == :disputed
@@ -204,21 +205,17 @@ pub fn Findings.shows(self, contradiction: Contradiction) -> Bool {
   }
 }
 
-fn Attempt.lists(self, findings: Findings, contradiction: Contradiction) -> Bool {
-  findings.shows(contradiction)
+fn Attempt.has_unclosed(self, findings: Findings, contradiction: Contradiction) -> Bool {
+  findings.shows_even_if_closed(contradiction)
     and not Trouble.all.any(
       trouble => trouble.contradiction == contradiction and @has_close(trouble)
     )
 }
 
+// Lists those that no `close` covers.
 pub fn Attempt.contradictions(self, policy: Policy) -> List<Contradiction> {
   findings = @findings(policy)
-  Contradiction.all.filter(contradiction => @lists(findings, contradiction))
-}
-
-// These include any that are closed, since a `close` changes no finding.
-pub fn Findings.contradictions(self) -> List<Contradiction> {
-  Contradiction.all.filter(contradiction => @shows(contradiction))
+  Contradiction.all.filter(contradiction => @has_unclosed(findings, contradiction))
 }
 
 // The words that the claims use. They go straight to the reports, and not through the findings.
@@ -282,7 +279,7 @@ pub spec fn Attempt.is_refundable(self, policy: Policy) -> Bool {
     and not @reversal.has_begun()
 }
 
-pub spec fn Attempt.is_stuck(self, policy: Policy) -> Bool {
+pub spec fn Attempt.is_reversal_failed(self, policy: Policy) -> Bool {
   @is_ordinary(policy)
     and @knows(policy, :debit, :succeeded)
     and @knows(policy, :credit, :failed)
@@ -316,13 +313,16 @@ pub fn Attempt.standing(self, policy: Policy) -> Standing {
   claim (result is :failed | :reversed) == @is_retryable(policy)
   claim (result == :paid) == @is_paid(policy)
   claim (result == :reversal_due) == @is_refundable(policy)
-  claim (result == :reversal_failed) == @is_stuck(policy)
+  claim (result == :reversal_failed) == @is_reversal_failed(policy)
   claim (result == :debit_unknown) == @awaits(policy, :debit)
   claim (result == :credit_unknown) == @awaits(policy, :credit)
   claim (result == :reversal_unknown) == @awaits(policy, :reversal)
 
   findings = @findings(policy)
-  if Contradiction.all.any(contradiction => @lists(findings, contradiction)) { return :conflict }
+  if Contradiction.all.any(contradiction => @has_unclosed(findings, contradiction)) {
+    return :conflict
+  }
+
   if @has_any_close() { return :closed }
 
   // Hearsay settles nothing, but a sign that money is moving keeps the attempt open until an

@@ -12,7 +12,8 @@ fn standing_after(messages: [Message]) -> Standing {
 
 fn expect_conflict(messages: [Message], contradiction: Contradiction) {
   expect standing_after(messages) == :conflict
-  expect attempt_after(messages).findings(sample_policy()).contradictions() == [contradiction]
+  findings = attempt_after(messages).findings(sample_policy())
+  expect Contradiction.all.filter(one => findings.shows_even_if_closed(one)) == [contradiction]
   expect attempt_after(messages).contradictions(sample_policy()) == [contradiction]
 }
 
@@ -24,13 +25,13 @@ test "a payment goes from unknown to paid" {
 }
 
 test "a failed credit leads to a reversal" {
-  stuck = [debit(:succeeded), credit(:failed)]
-  expect standing_after(stuck) == :reversal_due
-  expect standing_after(stuck + [logged(:reversal, :requested)]) == :reversal_unknown
-  expect standing_after(stuck + [said(:network, :reversal, :failed)]) == :reversal_unknown
-  expect standing_after(stuck + [reversal(:not_found)]) == :reversal_due
-  expect standing_after(stuck + [reversal(:failed)]) == :reversal_failed
-  expect standing_after(stuck + [reversal(:succeeded)]) == :reversed
+  owed = [debit(:succeeded), credit(:failed)]
+  expect standing_after(owed) == :reversal_due
+  expect standing_after(owed + [logged(:reversal, :requested)]) == :reversal_unknown
+  expect standing_after(owed + [said(:network, :reversal, :failed)]) == :reversal_unknown
+  expect standing_after(owed + [reversal(:not_found)]) == :reversal_due
+  expect standing_after(owed + [reversal(:failed)]) == :reversal_failed
+  expect standing_after(owed + [reversal(:succeeded)]) == :reversed
 }
 
 test "a failed credit doesn't say whether the payer was debited" {
@@ -58,7 +59,7 @@ test "a paid attempt stays open while a reversal is under way" {
   expect standing_after(paid + [reversal(:pending), reversal(:failed)]) == :paid
 }
 
-test "an authority overrules hearsay" {
+test "hearsay can't dispute an authority's answer" {
   expect standing_after([debit(:succeeded), credit(:succeeded), said(:network, :credit, :failed)])
     == :paid
 }

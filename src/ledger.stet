@@ -125,7 +125,7 @@ pub spec fn Ledger.payment(self, id: Str) -> Payment { @payments.get(id) else Pa
 
 pub spec fn Ledger.has(self, id: PaymentId) -> Bool { @payments.has(id) }
 
-// Leaving a payment out hides no conflict, no unknown outcome and no money that's stuck.
+// Leaving a payment out hides no conflict, no unknown outcome and no refund that's still owed.
 pub proof fn nothing_open_is_left_out(
   ledger: Ledger,
   id: PaymentId,

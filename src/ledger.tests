@@ -41,15 +41,15 @@ test "an old payment that has ended is left out, until any message makes it rece
 }
 
 test "a payment that's open is never left out, however old" {
-  stuck = [debit(:succeeded), credit(:failed)]
+  owed = [debit(:succeeded), credit(:failed)]
   paid = [debit(:succeeded), credit(:succeeded)]
   open: List<Message> = each(
     [debit(:timeout)],
     [debit(:succeeded)],
-    stuck,
-    stuck + [reversal(:pending)],
-    stuck + [reversal(:failed)],
-    stuck + [credit(:succeeded)],
+    owed,
+    owed + [reversal(:pending)],
+    owed + [reversal(:failed)],
+    owed + [credit(:succeeded)],
     [debit(:failed, attempt: 2)],
     paid + [debit(:pending, attempt: 2)],
     paid + [debit(:succeeded, attempt: 2), credit(:succeeded, attempt: 2)],
@@ -60,13 +60,13 @@ test "a payment that's open is never left out, however old" {
 
 test "two people's ruling can end an old payment, or open it again, and one person's can't" {
   policy = sample_policy()
-  var stuck = ledger_of([debit(:succeeded), credit(:failed), reversal(:failed)])
+  var not_returned = ledger_of([debit(:succeeded), credit(:failed), reversal(:failed)])
   for vote in agreed(:close(:reversal_failed)) {
-    expect stuck.ids_since(minute(10), policy, minute(20)) == ["P1"]
-    stuck.rule("P1", vote, policy)
+    expect not_returned.ids_since(minute(10), policy, minute(20)) == ["P1"]
+    not_returned.rule("P1", vote, policy)
   }
 
-  expect stuck.ids_since(minute(10), policy, minute(20)).is_empty()
+  expect not_returned.ids_since(minute(10), policy, minute(20)).is_empty()
 
   var paid = ledger_of([debit(:succeeded), credit(:succeeded)])
   for vote in agreed(:overrule(:receiving_bank, :credit, :succeeded)) {

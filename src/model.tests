@@ -385,12 +385,10 @@ test "every three messages about a reversal agree with the model" {
     for at in [10, 20, 195] { heard.push(logged(:reversal, event, at)) }
   }
 
-  stuck = [debit(:succeeded), credit(:failed)]
+  owed = [debit(:succeeded), credit(:failed)]
   for first in heard {
     for second in heard {
-      for third in heard {
-        expect_agreement(stuck + [first, second, third], policy, now)
-      }
+      for third in heard { expect_agreement(owed + [first, second, third], policy, now) }
     }
   }
 }
@@ -419,20 +417,20 @@ test "a reversal beside any debit and credit agrees with the model, whichever is
 // One way to reach each standing, and none at all. Each unknown step is started at two times, so
 // that attempts can be due together or in either order.
 fn outcomes(attempt: AttemptNumber) -> List<List<Message>> {
-  stuck = [debit(:succeeded), credit(:failed)]
+  owed = [debit(:succeeded), credit(:failed)]
   var all: List<List<Message>> = [
     [],
     [debit(:failed)],
     [debit(:failed), debit(:succeeded)],
     [debit(:succeeded), credit(:succeeded)],
-    stuck,
-    stuck + [reversal(:failed)],
-    stuck + [reversal(:succeeded)],
+    owed,
+    owed + [reversal(:failed)],
+    owed + [reversal(:succeeded)],
   ]
   for at in [0, 1] {
     all.push([debit(:pending, at)])
     all.push([debit(:succeeded, at)])
-    all.push(stuck + [logged(:reversal, :requested, at)])
+    all.push(owed + [logged(:reversal, :requested, at)])
   }
 
   all.map(messages => messages.map(message => Message { ..message, attempt }))

@@ -14,16 +14,15 @@ fn text_for_second(second: [Message], now: Int = 0) -> Text {
   as_text("P", assessed(between_failures(second), now))
 }
 
-test "the text names the attempt that's owed, paid or stuck, or the next one to send" {
-  stuck = [debit(:succeeded), credit(:failed)]
-  expect text_for_second(stuck)
+test "the text names the attempt that's owed, paid or not refunded, or the next one to send" {
+  owed = [debit(:succeeded), credit(:failed)]
+  expect text_for_second(owed)
     == "P reversal_due reverse: return the debit of attempt 2 to the payer\n"
   expect text_for_second([debit(:succeeded), credit(:succeeded)])
     == "P paid done: attempt 2 reached the payee\n"
-  expect text_for_second(stuck + [reversal(:failed)])
+  expect text_for_second(owed + [reversal(:failed)])
     == "P reversal_failed escalate: a person must look at attempt 2\n"
-  expect text_for_second(stuck + [reversal(:succeeded)])
-    == "P failed retry: attempt 4 may be sent\n"
+  expect text_for_second(owed + [reversal(:succeeded)]) == "P failed retry: attempt 4 may be sent\n"
 }
 
 test "the text names the unknown step, its attempt, whom to ask and when" {
@@ -108,7 +107,7 @@ test "the JSON gives each attempt its own standing, follow-up and reports" {
     said(:settlement, :reversal, :failed, at: 10, attempt: 2),
     logged(:debit, :requested, at: 185, attempt: 3),
   ]
-  stuck = `"debit":{"finding":"succeeded","reports":{"sending_bank":["succeeded"]}},`
+  debit_and_credit = `"debit":{"finding":"succeeded","reports":{"sending_bank":["succeeded"]}},`
     + `"credit":{"finding":"failed","reports":{"receiving_bank":["failed"]}}`
   overdue = `"follow_up":{"step":"reversal","ask":["sending_bank"],`
     + `"escalate_at":"1970-01-01T03:10:00.000Z"}`
@@ -117,12 +116,12 @@ test "the JSON gives each attempt its own standing, follow-up and reports" {
       `{"payment":"P","standing":"reversal_unknown","action":"escalate","attempt":2`,
       overdue,
       `"attempts":[{"number":1,"standing":"reversed","contradictions":[]`,
-      stuck,
+      debit_and_credit,
       `"reversal":{"finding":"succeeded"`,
       `"reports":{"sending_bank":["succeeded","pending"],"network":["timeout"]}}}`,
       `{"number":2,"standing":"reversal_unknown","contradictions":[]`,
       overdue,
-      stuck,
+      debit_and_credit,
       `"reversal":{"finding":"unknown","reports":{"settlement":["failed"]}}}`,
       `{"number":3,"standing":"debit_unknown","contradictions":[]`,
       `"follow_up":{"step":"debit","ask":["sending_bank","settlement"]`,

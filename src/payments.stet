@@ -3,7 +3,7 @@
 part proofs/advice, proofs/contradictions, proofs/deadlines, proofs/order, proofs/votes
 
 import ./actions { Action }
-import ./advice { AttemptSummary, lists_paid_twice, summarize }
+import ./advice { AttemptSummary, has_unclosed_paid_twice, summarize }
 import ./attempts { Attempt, Contradiction, Standing }
 import ./evidence { Evidence }
 import ./messages { AttemptNumber, Message, Step }
@@ -158,7 +158,7 @@ pub fn Payment.assess(self, policy: Policy, now: Moment) -> Assessment {
     }
   }
 
-  // A payment is never let go while any attempt is unknown, or has money stuck.
+  // A payment is never let go while any attempt is unknown, or still owes a refund.
   claim if result.action is :done | :retry {
     every _, attempt in @attempts { attempt.has_ended(policy) }
   }
@@ -254,9 +254,9 @@ pub fn Payment.assess(self, policy: Policy, now: Moment) -> Assessment {
 
 spec fn Payment.needs_person(self, policy: Policy, now: Moment) -> Bool {
   any _, attempt in @attempts {
-    lists_paid_twice(attempt, @is_paid_twice(policy), policy)
+    has_unclosed_paid_twice(attempt, @is_paid_twice(policy), policy)
       or attempt.is_contradicted(policy)
-      or attempt.is_stuck(policy)
+      or attempt.is_reversal_failed(policy)
       or is_overdue(attempt, policy, now)
   }
 }

@@ -21,11 +21,11 @@ test "a payment that nobody has mentioned is unknown" {
 }
 
 test "a reversal is advised once, and a retry when it has succeeded" {
-  stuck = [debit(:succeeded), credit(:failed)]
-  expect verdict(stuck) == (:reversal_due, :reverse, 1)
-  expect verdict(stuck + [logged(:reversal, :requested)]) == (:reversal_unknown, :wait, 1)
-  expect verdict(stuck + [reversal(:failed)]) == (:reversal_failed, :escalate, 1)
-  expect verdict(stuck + [reversal(:succeeded)]) == (:reversed, :retry, 2)
+  owed = [debit(:succeeded), credit(:failed)]
+  expect verdict(owed) == (:reversal_due, :reverse, 1)
+  expect verdict(owed + [logged(:reversal, :requested)]) == (:reversal_unknown, :wait, 1)
+  expect verdict(owed + [reversal(:failed)]) == (:reversal_failed, :escalate, 1)
+  expect verdict(owed + [reversal(:succeeded)]) == (:reversed, :retry, 2)
 }
 
 test "a reversal is advised until it has begun, and its clock doesn't run before then" {

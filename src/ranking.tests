@@ -1,7 +1,7 @@
 import ./messages { AttemptNumber, Message }
 import ./samples { assessed, credit, debit, logged, minute, reversal, verdict }
 
-test "a later attempt's success doesn't hide money that's stuck" {
+test "a later attempt's success doesn't hide a refund that's owed" {
   paid = [debit(:succeeded, attempt: 2), credit(:succeeded, attempt: 2)]
   expect verdict(paid + [debit(:succeeded), credit(:failed)]) == (:reversal_due, :reverse, 1)
 }

@@ -16,7 +16,7 @@ pub proof fn each_attempt_is_advised(
   claim (summary.action == :reverse) == attempt.is_refundable(policy)
 
   // Nor can it hide a failed reversal or a missed deadline.
-  claim if attempt.is_stuck(policy) or is_overdue(attempt, policy, now) {
+  claim if attempt.is_reversal_failed(policy) or is_overdue(attempt, policy, now) {
     summary.action == :escalate
   }
 

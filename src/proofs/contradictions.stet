@@ -12,7 +12,8 @@ pub proof fn contradictions_are_listed(
   claim payment.assess(policy, now).attempts.any(summary => summary.number == number)
   claim every summary in payment.assess(policy, now).attempts {
     if summary.number == number {
-      summary.contradictions.has(contradiction) == payment.shows(number, contradiction, policy)
+      summary.contradictions.has(contradiction)
+        == payment.has_unclosed(number, contradiction, policy)
     }
   }
 
@@ -24,19 +25,22 @@ pub proof fn contradictions_are_listed(
 
   // Taking the attempt's own list first keeps the proof quick.
   prove attempt.contradictions(policy).has(contradiction)
-    == (attempt.findings(policy).shows(contradiction) and not is_put_right(attempt, contradiction))
+    == (attempt.findings(policy).shows_even_if_closed(contradiction)
+      and not is_put_right(attempt, contradiction))
 
   prove listed.contradictions.has(contradiction)
     == if contradiction == :paid_twice {
-      lists_paid_twice(attempt, payment.is_paid_twice(policy), policy)
+      has_unclosed_paid_twice(attempt, payment.is_paid_twice(policy), policy)
     } else {
-      attempt.findings(policy).shows(contradiction) and not is_put_right(attempt, contradiction)
+      attempt.findings(policy).shows_even_if_closed(contradiction)
+        and not is_put_right(attempt, contradiction)
     }
 
-  prove listed.contradictions.has(contradiction) == payment.shows(number, contradiction, policy)
+  prove listed.contradictions.has(contradiction)
+    == payment.has_unclosed(number, contradiction, policy)
 }
 
-spec fn Payment.shows(
+spec fn Payment.has_unclosed(
   self,
   number: AttemptNumber,
   contradiction: Contradiction,
@@ -48,7 +52,7 @@ spec fn Payment.shows(
       other != number and attempt.knows(policy, :credit, :succeeded)
     }
   } else {
-    @attempt(number).findings(policy).shows(contradiction)
+    @attempt(number).findings(policy).shows_even_if_closed(contradiction)
   }
 }
 
