@@ -7,6 +7,7 @@ import ./src/actions
 import ./src/advice
 import ./src/attempts
 import ./src/evidence
+import ./src/ids
 import ./src/input
 import ./src/ledger
 import ./src/messages
@@ -17,8 +18,8 @@ import ./src/rulings
 import ./src/schedule
 
 pub type Ledger = ledger.Ledger
-pub type PaymentId = ledger.PaymentId
-pub type InvalidId = ledger.InvalidId
+pub type PaymentId = ids.PaymentId
+pub type InvalidId = ids.InvalidId
 pub type Payment = payments.Payment
 
 // The table of authorities.
@@ -69,9 +70,9 @@ pub fn read_messages(text: Str) -> List<Entry> fails InvalidInput { input.read_m
 pub fn read_rulings(text: Str) -> List<RulingEntry> fails InvalidInput { input.read_rulings(text) }
 
 pub fn as_text(id: Str, assessment: Assessment) -> Text fails InvalidId {
-  output.as_text(ledger.checked_id(id), assessment)
+  output.as_text(ids.checked_id(id), assessment)
 }
 
 pub fn as_json(id: Str, assessment: Assessment) -> Text fails InvalidId {
-  output.as_json(ledger.checked_id(id), assessment)
+  output.as_json(ids.checked_id(id), assessment)
 }

@@ -4,7 +4,7 @@
 import csv
 import time
 import ./damage { CutCell, Layout }
-import ./ledger { PaymentId }
+import ./ids { PaymentId }
 import ./messages { AttemptNumber, Event, Message, Participant, Status, Step, parse_attempt }
 import ./policy { Authorities, Delay, Policy, StepPolicy }
 import ./rulings { Person, Ruling, Trouble, Vote, parse_ruling }

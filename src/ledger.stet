@@ -1,23 +1,9 @@
 // The evidence for many payments. This is where a user of the library starts.
+import ./ids { InvalidId, PaymentId, checked_id }
 import ./messages { AttemptNumber, Message }
 import ./payments { Assessment, Payment }
 import ./policy { Policy }
 import ./rulings { MatchesNothing, Vote }
-
-// An id with a space or a hidden character in it could look like another payment's, and split that
-// payment's evidence in two.
-pub type PaymentId = Text where not it.is_empty() and it.bytes.all(byte => byte is '!'..='~')
-
-// The text that was given as an id isn't a `PaymentId`.
-pub data InvalidId {}
-
-InvalidId is Shown {
-  fn text(self) -> Text {
-    "a payment's id should be made of ASCII letters, digits or punctuation"
-  }
-}
-
-pub fn checked_id(id: Str) -> PaymentId fails InvalidId { PaymentId.of(id) else fail InvalidId {} }
 
 pub type Ledger { payments: Map<PaymentId, Payment> = Map() }
 

@@ -1,5 +1,6 @@
 // What people can decide about an attempt, and who has decided it.
 import ./attempts { Contradiction }
+import ./ids { Identifier }
 import ./messages { Answer, AttemptNumber, Participant, Status, Step }
 
 // A disputed step isn't among these, since only one of its answers can really have happened.
@@ -35,8 +36,7 @@ pub fn parse_ruling(text: Str) -> Ruling? {
   }
 }
 
-// With a space or a hidden character in a name, one person could pass for two.
-pub type Person = Text where not it.is_empty() and it.bytes.all(byte => byte is '!'..='~')
+pub type Person = Identifier
 
 // One person makes a ruling on one of a payment's attempts. The case of `by` doesn't matter.
 pub data Vote { attempt: AttemptNumber, ruling: Ruling, by: Person }
