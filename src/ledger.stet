@@ -1,4 +1,7 @@
 // The evidence for many payments. This is where a user of the library starts.
+//
+// `record` and `assess` take any text as an id, and check it. Code that already has a `PaymentId`
+// calls their `_checked` forms, which can't fail.
 import ./ids { InvalidId, PaymentId, checked_id }
 import ./messages { AttemptNumber, Message }
 import ./payments { Assessment, Payment }
@@ -18,31 +21,41 @@ pub fn Ledger.record(edit self, id: Str, message: Message) fails InvalidId {
   // Just the ids that a file could give are taken, and a refusal records nothing.
   claim succeeds == (id.size > 0 and every byte in id.bytes { ' ' < byte < 127 })
   claim if fails { identical(self, old self) }
+  claim if succeeds { @is_after(old self, id, message) }
 
+  @record_checked(checked_id(id), message)
+}
+
+internal fn Ledger.record_checked(edit self, id: PaymentId, message: Message) {
+  claim @is_after(old self, id, message)
+
+  @payments.get_or_insert(id, Payment.new()).record(message)
+}
+
+spec fn Ledger.is_after(self, earlier: Ledger, id: Str, message: Message) -> Bool {
   // A message is evidence about its own attempt of its own payment, and no other.
-  claim every other: PaymentId {
+  has_evidence = every other: PaymentId {
     every number: AttemptNumber {
       @payment(other).attempt(number)
         == if other == id and number == message.attempt {
-          (old self).payment(other).attempt(number).after(message)
+          earlier.payment(other).attempt(number).after(message)
         } else {
-          (old self).payment(other).attempt(number)
+          earlier.payment(other).attempt(number)
         }
     }
   }
 
   // Any message makes its own payment recent, up to its date, and no other.
-  claim every other: PaymentId {
+  has_date = every other: PaymentId {
     every since: Moment {
       @payment(other).is_recent(since)
-        == (other == id and message.at >= since or (old self).payment(other).is_recent(since))
+        == (other == id and message.at >= since or earlier.payment(other).is_recent(since))
     }
   }
 
   // A payment that has been heard of stays on the list.
-  claim every other: PaymentId { @has(other) == (other == id or (old self).has(other)) }
-
-  @payments.get_or_insert(checked_id(id), Payment.new()).record(message)
+  has_ids = every other: PaymentId { @has(other) == (other == id or earlier.has(other)) }
+  has_evidence and has_date and has_ids
 }
 
 // Votes may come in any order, and any number of times, but only after the messages that they're
@@ -101,7 +114,13 @@ pub fn Ledger.assess(self, id: Str, policy: Policy, now: Moment) -> Assessment f
   claim succeeds == (PaymentId.of(id) is not none)
   claim if succeeds { result == @payment(id).assess(policy, now) }
 
-  match @payments.get(checked_id(id)) {
+  @assess_checked(checked_id(id), policy, now)
+}
+
+internal fn Ledger.assess_checked(self, id: PaymentId, policy: Policy, now: Moment) -> Assessment {
+  claim result == @payment(id).assess(policy, now)
+
+  match @payments.get(id) {
     some(payment) => payment.assess(policy, now)
     none => Payment.new().assess(policy, now)
   }

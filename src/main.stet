@@ -40,7 +40,7 @@ fn load(options: Options) -> (Policy, Ledger) {
   var ledger = Ledger.new()
   for file in options.messages {
     for entry in read_file(file, text => input.read_messages(text)) {
-      ledger.record(entry.payment, entry.message) catch _ { panic("a file's ids are valid") }
+      ledger.record_checked(entry.payment, entry.message)
     }
   }
 
@@ -73,7 +73,7 @@ fn main() -> u8 {
   left_out = ledger.size() - ids.size
   io.with_stdout(print => {
     for id in ids {
-      assessment = ledger.assess(id, policy, now) catch _ { panic("a ledger's ids are valid") }
+      assessment = ledger.assess_checked(id, policy, now)
       print(
         if options.json { output.as_json(id, assessment) } else { output.as_text(id, assessment) }
       )

@@ -457,9 +457,10 @@ test "any three attempts are left out just when the model says" {
   }
 }
 
-// The first line of a payment for which this attempt speaks. output.tests gives those in full.
-fn Verdict.line(self, id: Str) -> Text {
-  as_text(id, Assessment {
+// This is worded as the first line would be, if the attempt spoke for its payment. output.tests
+// gives those in full.
+fn Verdict.also_line(self) -> Text {
+  "  " + as_text("also", Assessment {
     standing: @standing,
     action: @call.action,
     attempt: @number,
@@ -479,7 +480,7 @@ fn expect_nothing_hidden(messages: [Message], policy: Policy, now: Int) {
 
   lead = lead_of(verdicts)
   others = open.filter(one => one.number != lead.number and one.standing != :conflict)
-  expect text.ends_with(others.map(one => one.line("  also")).join(""))
+  expect text.ends_with(others.map(one => one.also_line()).join(""))
   conflicts = verdicts.filter(one => one.standing == :conflict)
   expect text.lines().size == 1 + conflicts.sum(one => one.contradictions.size + 1) + others.size
 }

@@ -5,6 +5,7 @@ import ./actions { Action }
 import ./advice { AttemptSummary }
 import ./attempts { Standing }
 import ./evidence { Evidence, Finding }
+import ./ids { PaymentId }
 import ./messages { AttemptNumber, Participant, Status }
 import ./payments { Assessment }
 import ./rulings { RulingSummary }
@@ -12,7 +13,7 @@ import ./schedule { FollowUp }
 
 // One line for the payment, then each attempt's contradictions and who said what, a line for each
 // other attempt that needs something, and one for each ruling.
-pub fn as_text(id: Str, assessment: Assessment) -> Text {
+pub fn as_text(id: PaymentId, assessment: Assessment) -> Text {
   lead = advice(assessment.standing, assessment.action, assessment.attempt, assessment.follow_up)
   var text = "{id} {assessment.standing} {assessment.action}: {lead}\n"
   for attempt in assessment.attempts {
@@ -96,7 +97,7 @@ data RulingJson { ruling: Text, by: List<Text>, in_force: Bool }
 PaymentJson is Json
 
 // One line, which also has all that each participant said, authoritative or not.
-pub fn as_json(id: Str, assessment: Assessment) -> Text {
+pub fn as_json(id: PaymentId, assessment: Assessment) -> Text {
   rulings = assessment.rulings.group_by(made => made.attempt)
   json.encode(PaymentJson {
     payment: id,
