@@ -5,10 +5,11 @@ import time
 import ./messages { parse_attempt }
 import ./rulings { parse_ruling }
 
-// The columns that one kind of file needs, and those in which to look for damage.
+// The columns that one kind of file needs, and those in which to look for damage. If it has no
+// telltales, its header isn't searched for a row.
 pub data Layout {
   columns: List<Text>,
-  telltales: List<Telltale>,  // Their values give away a row that's joined to the header.
+  telltales: List<Telltale>,  // Their values give away a row in the header.
   cuttable: List<Text>,       // Part of one of their values could pass for a whole one.
 }
 
@@ -47,7 +48,7 @@ pub fn has_row_in_header(text: Str, layout: Layout) -> Bool {
   if layout.telltales.is_empty() { return false }
 
   var reader = csv.reader(text, ',')
-  _ = reader.next() catch _ { return false }  // The reader reports text that isn't CSV.
+  _ = reader.next() catch _ { return false }  // `input.each_row` reports text that isn't CSV.
   names = reader.row.map(name => copy name.trim())
   has_rows = reader.next() catch _ { return false }
   if has_rows { return splits_into_rows(names, layout) }
