@@ -1,57 +1,91 @@
 # Uncertain Payment Status
 
-A timeout can mean that money moved or that it didn't. This library combines late and conflicting
-reports from a payment's participants into one standing, and says whether to wait, inquire, reverse,
-retry or escalate. It only advises, and sends nothing. A small command drives it from CSV files.
+When a payment times out, the money may have moved or it may not, and the banks' reports on it can arrive
+late or disagree. This program is for the operations engineers who have to act on those reports. It says
+where each payment stands, and whether to wait, inquire, reverse the debit, try again or call a person.
+It only advises, and sends nothing. It's a [library](#the-library), with a small command that reads CSV files.
 
-## The command
+## An example
 
-    stet build
+Each try at a payment is an *attempt*, with up to three *steps*. The *debit* takes the money from the payer,
+the *credit* gives it to the payee, and a *reversal* returns it to the payer.
+
+You give the command a *table*, which names the *authorities* on each step, whose word settles it, and says
+how long to wait for them. This is example/table.csv:
+
+    step,authorities,inquire_after,inquire_every,escalate_after
+    debit,sending_bank settlement,90s,15m,2h
+    credit,receiving_bank settlement,90s,15m,2h
+    reversal,sending_bank settlement,5m,1h,24h
+
+You also give it *messages*. Each says what a participant reported about a step, or what your own company,
+which is called `us`, did about it. This is example/messages.csv:
+
+    payment,attempt,from,step,status,at
+    P1,1,us,debit,requested,2027-01-07T10:00:00Z
+    P1,1,receiving_bank,credit,succeeded,2027-01-07T10:00:03Z
+    P1,1,sending_bank,debit,succeeded,2027-01-07T10:00:01Z
+    P2,1,sending_bank,debit,succeeded,2027-01-07T10:01:00Z
+    P2,1,network,credit,timeout,2027-01-07T10:01:30Z
+    P3,1,sending_bank,debit,succeeded,2027-01-07T10:02:00Z
+    P3,1,receiving_bank,credit,failed,2027-01-07T10:02:02Z
+    P4,1,sending_bank,debit,failed,2027-01-07T10:03:00Z
+    P5,1,sending_bank,debit,succeeded,2027-01-07T09:00:00Z
+    P5,1,receiving_bank,credit,failed,2027-01-07T09:00:02Z
+    P6,1,us,debit,requested,2027-01-07T10:09:00Z
+    P7,1,network,debit,timeout,2027-01-07T07:00:00Z
+
+A settlement file holds more messages. This is example/settlement.csv:
+
+    payment,attempt,from,step,status,at
+    P5,1,settlement,credit,succeeded,2027-01-07T10:00:00Z
+
+In this folder, build the command with `stet build`, and then ask how things stood at 10:10:
+
     tmp/main example/table.csv example/messages.csv example/settlement.csv --now 2027-01-07T10:10:00Z
 
-prints a line for each payment, sorted by id, and one for each contradiction. An attempt's
-contradictions are followed by its authorities' answers that aren't overruled, by step and then by
-participant, in the order that they're listed below. These are four of the lines:
+It prints each payment's *standing*, and then the *action* to take:
 
+    P1 paid done: attempt 1 reached the payee
+    P2 credit_unknown inquire: credit of attempt 1, ask receiving_bank and settlement at 2027-01-07T10:02:30.000Z, escalate at 2027-01-07T12:01:00.000Z
+    P3 reversal_due reverse: return the debit of attempt 1 to the payer
     P4 failed retry: attempt 2 may be sent
     P5 conflict escalate: a person must look at attempt 1
       attempt 1: the credit is reported as both succeeded and failed
       attempt 1 reports: sending_bank debit succeeded, receiving_bank credit failed, settlement credit succeeded
+    P6 debit_unknown wait: debit of attempt 1, ask sending_bank and settlement at 2027-01-07T10:10:30.000Z, escalate at 2027-01-07T12:09:00.000Z
+    P7 debit_unknown escalate: a person must look at the debit of attempt 1, since 2027-01-07T09:00:00.000Z
 
-The first line is about the payment's most urgent attempt. After the contradictions, each other attempt
-that needs something has a line of its own, in order of number, whether or not the payment is escalated:
+P2's credit timed out, which proves nothing, so it's time to ask about it. P4 may be tried again, because its
+bank says that the debit failed. Two authorities disagree about P5's credit, so that goes to a person.
 
-      also reversal_due reverse: return the debit of attempt 2 to the payer
+## The command
 
-That includes the first attempt that's missing from the numbers. One that's paid, failed, reversed,
-closed or in conflict has no such line.
+    tmp/main TABLE MESSAGES... [--rulings FILE] [--now TIME] [--since TIME] [--json]
 
-`--json` prints a line of JSON for each payment, with each attempt and who said what.
+| Option | What it does |
+|-|-|
+| `--rulings FILE` | It reads [what people have ruled](#rulings) about conflicts and failed reversals. |
+| `--now TIME` | It decides at this time, in RFC 3339, and not at the clock's. |
+| `--since TIME` | It [leaves out old payments](#leaving-out-old-payments) that have ended. |
+| `--json` | It prints a line of JSON for each payment, with each attempt and who said what. |
 
-`--since TIME` leaves out old payments that have ended. With `--since 2027-01-07T10:05:00Z`, the command
-above prints neither P1 nor P4, and ends with a line that counts them:
+The command keeps nothing between runs, so give it all of a payment's messages and rulings, in any order.
 
-    (2 left out)
+| Exit code | What it means |
+|-|-|
+| 0 | The advice was printed, whatever it says. |
+| 2 | The command line, a file or a row was bad, so nothing was decided. |
+| 3 | The advice couldn't all be written, as on a full disk, so the output is incomplete. |
+| 141 | The program that was reading the output closed it early. |
 
-A payment is old if all of its messages are dated before TIME, which is written as for `--now`. Any one
-message at TIME or later makes it recent, even a repeat, but a ruling doesn't. **An old payment is left
-out only if its action is `done` or `retry`.** One that's still open, such as P5, is printed however old it
-is. What's printed keeps its lines and its order, and every row is still checked. The JSON leaves out the
-same payments and has no count, and nor has the text if none is left out.
+## The files
 
-Without `--now`, the clock is used. The command keeps nothing between runs, so give it all of a
-payment's messages and rulings. It exits with 0 whatever it decides. If any file or row is bad, it
-decides nothing and exits with 2.
+A file's columns may be in any order, and extra ones are ignored.
 
-No cell may hold a line break, in any column or the header of any file, since two stray quotes would
-otherwise swallow the rows between them. The error gives the file and the line on which that row starts,
-and the library refuses such text too. A quoted cell may hold commas and doubled quotes.
+### The table
 
-A row that's appended to a header with no line end would pass for more columns. So a file of messages or
-rulings that has no rows is refused, with `row in the header`, if any name in its header would be a valid
-`attempt`, `at` or `ruling`. The library refuses such text too.
-
-**The table** ([example](example/table.csv)) has a row each for `debit`, `credit` and `reversal`.
+The table has a row each for `debit`, `credit` and `reversal`.
 
 | Column | Meaning |
 |-|-|
@@ -61,24 +95,32 @@ rulings that has no rows is refused, with `row in the header`, if any name in it
 | `inquire_every` | The time from one inquiry to the next |
 | `escalate_after` | The time from its start until a person has to look |
 
-**End the table with a line end.** One that stops in its authorities or in a delay is refused as `cut short`,
-by the library too, since `1h` may have been `1h30m`.
+### Messages
 
-The debit and the credit start at the attempt's earliest message. A reversal starts at the earliest
-message which shows that it has begun: our `requested`, or anyone's report but `not_found`. An inquiry
-from before that start doesn't count towards when to ask next, and one at the same moment does.
+A message has the columns `payment`, `attempt` (from 1), `from`, `step`, `status` and `at` (RFC 3339).
 
-While a reversal's start is still in the future, it's timed from the earliest message of any kind about
-it, and every inquiry counts, so that a wrong date can't keep it from a person. **Its deadline may
-therefore move once, when the start passes,** even if it has been escalated by then.
-
-**A message** ([example](example/messages.csv)) has the columns `payment`, `attempt` (from 1), `from`,
-`step`, `status` and `at` (RFC 3339). Settlement files use the same columns.
-
-- From a participant, the status is `succeeded`, `failed`, `pending`, `timeout` or `not_found`.
+- From a participant, the status is `succeeded`, `failed`, `pending`, `timeout` or `not_found`. Only the first
+  two are *answers*. A report from anyone who isn't an authority on its step is *hearsay*. That's shown in the
+  JSON, but it settles nothing and is never a contradiction.
 - From `us`, it's `requested` or `inquired`. **Record what you do, or the advice repeats.** Before
   you send an attempt, record `requested` for its debit, and before a reversal, for its reversal.
   Record `inquired` when you ask about a step.
+
+### Damaged files
+
+One bad row refuses the whole run, since it might be the report that money moved. The command and the library
+also refuse three kinds of damage that would pass for CSV.
+
+- **End every file with a line end.** One that stops in a cell whose rest may be missing is refused as
+  `cut short`. That includes a table that stops in its authorities or in a delay, since `1h` may have been `1h30m`.
+- No cell may hold a line break, in any column or the header of any file, since two stray quotes would
+  otherwise swallow the rows between them. The error gives the file and the line on which that row starts.
+  A quoted cell may hold commas and doubled quotes.
+- A row that's appended to a header with no line end would pass for more columns. So a file of messages or
+  rulings that has no rows is refused, with `row in the header`, if any name in its header would be a valid
+  `attempt`, `at` or `ruling`. One that has rows is refused only if its header's names line up as a joined row.
+
+## The advice
 
 | Standing | Meaning | Action |
 |-|-|-|
@@ -91,6 +133,28 @@ therefore move once, when the start passes,** even if it has been escalated by t
 | `conflict` | Authoritative reports can't all be right, or two attempts both paid | `escalate` |
 | `closed` | Two people say that it was put right by hand | `done` |
 
+The command prints a line for each payment, sorted by id, which is about its most urgent attempt. Each
+contradiction has a line below that. An attempt's contradictions are followed by its authorities' answers that
+aren't overruled, by step and then by participant, in the order that they're listed under [The table](#the-table).
+
+After those, each other attempt that needs something has a line of its own, in order of number, whether or
+not the payment is escalated:
+
+      also reversal_due reverse: return the debit of attempt 2 to the payer
+
+That includes the first attempt that's missing from the numbers. One that's paid, failed, reversed,
+closed or in conflict has no such line.
+
+### When a step is followed up
+
+The debit and the credit start at the attempt's earliest message. A reversal starts at the earliest
+message which shows that it has begun: our `requested`, or anyone's report but `not_found`. An inquiry
+from before that start doesn't count towards when to ask next, and one at the same moment does.
+
+While a reversal's start is still in the future, it's timed from the earliest message of any kind about
+it, and every inquiry counts, so that a wrong date can't keep it from a person. **Its deadline may
+therefore move once, when the start passes,** even if it has been escalated by then.
+
 While an attempt is `debit_unknown` or `credit_unknown`, an *open reversal* is followed up too, by its own
 clock. That's one which has begun and has no authority's answer, unless the debit is known to have failed.
 The more urgent of the two is the attempt's action and follow-up: `escalate`, then `inquire`, then `wait`.
@@ -99,6 +163,19 @@ Ties go to the one that's due first, and then to the debit or the credit. The st
     P1 credit_unknown escalate: a person must look at the reversal of attempt 1, since 2027-01-08T10:05:00.000Z
 
 The credit is followed up only while the standing is `credit_unknown`, and not while it's `debit_unknown`.
+
+### Leaving out old payments
+
+`--since TIME` leaves out old payments that have ended. With `--since 2027-01-07T10:05:00Z`, the example
+prints neither P1 nor P4, and ends with a line that counts them:
+
+    (2 left out)
+
+A payment is old if all of its messages are dated before TIME, which is written as for `--now`. Any one
+message at TIME or later makes it recent, even a repeat, but a ruling doesn't. **An old payment is left
+out only if its action is `done` or `retry`.** One that's still open, such as P5, is printed however old it
+is. What's printed keeps its lines and its order, and every row is still checked. The JSON leaves out the
+same payments and has no count, and nor has the text if none is left out.
 
 ## Rulings
 
@@ -109,7 +186,7 @@ get the money. Each adds a row to [a file of rulings](example/rulings.csv):
     P5,1,overrule receiving_bank credit failed,op1
     P5,1,overrule receiving_bank credit failed,op2
 
-With `--rulings example/rulings.csv`, the command above then prints:
+With `--rulings example/rulings.csv`, the example prints these lines for P5:
 
     P5 paid done: attempt 1 reached the payee
       attempt 1 ruling: overrule receiving_bank credit failed, by op1 and op2
@@ -152,6 +229,8 @@ Its `reports` still has what was overruled. Its findings and contradictions are 
   escalation. One that's logged in Indian time but marked `Z` does that for 5½ hours.
 - A file that's cut between two rows can't be told from a whole one. A lost report of a credit can allow
   a retry, so **give it only files that are complete.**
+- A row that's joined to the header and also damaged may pass for a column's name, as in `...,at,noteP4`.
+  The file is then accepted without that row.
 - `--since` goes by the messages' dates, and not by when they arrived. If a ruling or a late file ends an
   old payment, it's left out from then on, even if it may now be retried. Run without `--since` to see it.
 - Names are taken on trust. Anyone who can write to the file of rulings can pass for two people.
@@ -159,7 +238,7 @@ Its `reports` still has what was overruled. Its findings and contradictions are 
 - A reversal that fails after a `close` doesn't reopen the attempt. A ruling has no date, so that can't be
   told from a failed refund which people then paid by hand. **Close only once the money is back.**
 
-[NOTES.md](NOTES.md) has the open questions and the finer rules.
+[NOTES.md](NOTES.md) has the rules that must always hold, and the finer ones.
 
 ## The library
 
