@@ -280,6 +280,23 @@ in the same turn as its `assess`.
 
 ## What's proved
 
+A test tries some inputs, but a proof covers them all. These things are proved about the library's advice:
+
+- **Silence is never taken for failure.** Only an authority's `succeeded` or `failed` settles a step.
+- **A retry is advised only when every earlier attempt is known to have failed or been reversed.**
+- **A reversal is advised only when the debit is known to have succeeded and the credit to have failed,** and no
+  message shows that a reversal has already begun.
+- **When authorities contradict each other, the payment goes to a person,** until two people have ruled on it.
+- **The order of a payment's messages, and any repeats, don't change its advice.**
+- **A step that an attempt is still waiting for at its deadline goes to a person.** A deadline needs a message
+  to count from. For a payment that has rulings, part of this is only tested.
+
+The proofs take the messages as given, so they can't tell that a bank was wrong or that a report never arrived.
+**Reading the files and printing the advice are only tested.** So are the times of inquiries, the ledger's
+recording of a ruling, and [a few other things](#whats-only-tested).
+
+### The full list
+
 These hold for any table, messages and rulings, for each call of the library that returns, except where
 a rule says otherwise. Here, an overruled answer isn't an authority's, and a closed trouble isn't a
 conflict. A `closed` attempt has ended: it waits for no step, and no reversal of it is owed or has failed.
@@ -366,31 +383,54 @@ just as it was given, and changes nothing else in that payment, is only tested.*
 `Payment.assess` is also proved to end and never to panic, unless memory runs out.
 
 The proofs stop at the `Message`, `Vote` and `Policy` values that go in, and the `Assessment` that comes
-out. Reading the files and printing the answers are only tested.
+out.
 
 ## What's only tested
 
-- When an inquiry is due, each attempt's findings, contradictions and advice, which of its two follow-ups
-  is given, and which attempt speaks for the payment. These are compared with a slow model that gives one
-  exact answer, on generated messages, on every three attempts from a list that has each standing, and on
+- A slow model gives one exact answer for when an inquiry is due, each attempt's findings, contradictions
+  and advice, which of its two follow-ups is given, and which attempt speaks for the payment. The library has
+  to agree on generated messages, on every three attempts from a list that has each standing, and on
   every three messages from a list about a reversal. It's proved that the ranking of attempts picks one of
   the most urgent, and that none of those is due sooner. How it breaks other ties, and that an escalation
   names the attempt that it picked, are only tested.
-- The same, under every set of rulings on one attempt and under generated ones. The lists of reports and
-  of rulings, with their order and their names, are only tested.
-- That a caller who follows the advice and records it is brought to a person or to an end, in the
+- It has to agree under every set of rulings on one attempt too, and under generated ones. The lists of
+  reports and of rulings, with their order and their names, are only tested.
+- A caller who follows the advice and records it has to be brought to a person or to an end, in the
   table's time, even if an attempt is missing or a message is dated in the future. If a reversal's start
   passes meanwhile, the time counts from then.
-- That a report resent with a later time changes nothing.
-- The text and the JSON. They're given in full for payments with several attempts. On generated
+- A report that's resent with a later time has to leave the assessment as it was.
+- The text and the JSON are given in full for payments with several attempts. On generated
   messages, the JSON has to show the decision, every contradiction and every report, and the text has
   to name every open attempt, with the model's advice for it.
-- Reading CSV, the order of the output and the exit codes. On generated files, however the rows are
-  split, reordered or repeated, the command has to print what the library decides. A file that's cut
+- Tests cover reading CSV, the order of the output and the exit codes. On generated files, however the rows
+  are split, reordered or repeated, the command has to print what the library decides. A file that's cut
   at any byte has to be refused, or give the whole table, or only rows that were written.
   With stray quotes in any column, or any line ends lost, it has to be refused, or give every row.
-- That `as_text` and `as_json` refuse just the ids that a file couldn't give.
-- That with `--since`, the command prints each payment once, in full and in order, or else counts it.
-- Size. The command holds all payments in memory. Four million messages about a million payments took
-  about 2.5 s and 870 MB. Six million, with 3.5 million rows of rulings, took about 7 s and 1.5 GB.
-  `--since` saves time on printing, but no memory.
+- `as_text` and `as_json` have to refuse just the ids that a file couldn't give.
+- With `--since`, the command has to print each payment once, in full and in order, or else count it.
+
+## Size
+
+The command holds all payments in memory, even with `--since`. These were measured on 2027-01-08. The last
+three rows use the files that test/large.sh makes with `PAYMENTS=1000000`.
+
+| Input | Time | Memory |
+|-|-|-|
+| Four million messages about a million payments | 1.0 s | 660 MB |
+| Four million, where one more payment has a million attempts | 1.2 s | 930 MB |
+| The same, with `--json` | 1.9 s | 1.8 GB |
+| Six million messages, with 3.5 million rows of rulings | 3.9 s | 2.1 GB |
+
+## Changing it
+
+`stet prove --thorough` checks the proofs, and `stet test --thorough --scripts` runs the tests.
+
+| In src/ | What's there |
+|-|-|
+| messages, policy, rulings, ids | The values that go in |
+| input, damage | Reading the files, and finding damage in them |
+| evidence, attempts | What's known about a step, and where an attempt stands |
+| schedule, actions, advice, ranking | When to follow up, what to do about an attempt, and which attempt leads |
+| payments, ledger, proofs/ | Recording and assessing one payment or many, and the longer proofs |
+| output, main | Printing the advice, and the command |
+| command/, model.tests, samples.tests | The command's tests by subject, the slow model, and the tests' shared helpers |
