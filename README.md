@@ -111,8 +111,9 @@ A message has the columns `payment`, `attempt` (from 1), `from`, `step`, `status
 One bad row refuses the whole run, since it might be the report that money moved. The command and the library
 also refuse three kinds of damage that would pass for CSV.
 
-- **End every file with a line end.** One that stops in a cell whose rest may be missing is refused as
-  `cut short`. That includes a table that stops in its authorities or in a delay, since `1h` may have been `1h30m`.
+- **End every file with a line end.** One that stops in a cell whose rest may be missing is refused, as
+  `cut short` or for a bad value. That includes a table that stops in its authorities or in a delay, since `1h`
+  may have been `1h30m`.
 - No cell may hold a line break, in any column or the header of any file, since two stray quotes would
   otherwise swallow the rows between them. The error gives the file and the line on which that row starts.
   A quoted cell may hold commas and doubled quotes.
